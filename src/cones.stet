@@ -1,0 +1,74 @@
+// Where each of the day's cones is. Only this module can move one.
+import ./geometry { Point }
+
+pub const cones_per_day = 20
+pub const max_nested = 3
+
+// A cone on the ground, with where and on which tick of the day it was let go.
+pub data Dropped { from: Point, tick: Int }
+
+pub type Cones {
+  pub readonly in_stack: Size = cones_per_day,
+  pub readonly on_paddle: Size = 0,
+  // In the hand of the customer at the stall.
+  pub readonly in_hand: Size = 0,
+  // In the hands of customers who have been served.
+  pub readonly served: Size = 0,
+  pub readonly on_ground: List<Dropped> = [],
+}
+  // **No cone appears or vanishes.**
+  claim @in_stack + @on_paddle + @in_hand + @served + @on_ground.size == cones_per_day
+  claim @on_paddle <= max_nested
+
+pub fn Cones.new() -> Cones { Cones {} }
+
+pub fn Cones.has_room(self) -> Bool { @on_paddle < max_nested }
+
+pub fn Cones.can_nest(self) -> Bool { @in_stack > 0 and @has_room() }
+
+// Slides a cone from the stack over those on the paddle.
+pub fn Cones.nest(edit self) {
+  require @can_nest()
+
+  @in_stack -= 1
+  @on_paddle += 1
+}
+
+pub fn Cones.leave_outer_in_hand(edit self) {
+  require @on_paddle > 0
+
+  @on_paddle -= 1
+  @in_hand += 1
+}
+
+pub fn Cones.take_back(edit self) {
+  require @in_hand > 0 and @has_room()
+
+  @in_hand -= 1
+  @on_paddle += 1
+}
+
+pub fn Cones.drop_outer(edit self, dropped: Dropped) {
+  require @on_paddle > 0
+
+  @on_paddle -= 1
+  @on_ground.push(dropped)
+}
+
+pub fn Cones.drop_from_hand(edit self, dropped: Dropped) {
+  require @in_hand > 0
+
+  @in_hand -= 1
+  @on_ground.push(dropped)
+}
+
+// The customer gets the scoop, and every cone that's nested under it.
+pub fn Cones.serve(edit self) {
+  @served += @on_paddle
+  @on_paddle = 0
+}
+
+pub fn Cones.return_to_stack(edit self) {
+  @in_stack += @on_paddle
+  @on_paddle = 0
+}
