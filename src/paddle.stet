@@ -1,0 +1,76 @@
+// The long paddle. The scoop sticks to its tip, and the cones stick to the scoop.
+//
+// A terminal doesn't report when a key is released, so each swing sends the tip on to the next of
+// twelve stations, and it glides there.
+import ./geometry { Point }
+
+pub type Direction = up | down | back | forward
+
+type Column = Int where 0 <= it <= 3
+type Row = Int where 0 <= it <= 2
+type Turn = Int where 0 <= it <= 4
+
+const column_x = [27, 37, 46, 55]
+const row_y = [10, 16, 22]
+const speed = 3
+
+// The way from the scoop to the middle of the cones, at each stage of a flip.
+const cone_offsets = [(0, 5), (-4, 4), (-5, 0), (-4, -4), (0, -5)]
+const upside_down = 4
+
+// The bell hangs over the top station at the back.
+pub const bell = Point { x: column_x[0], y: row_y[0] }
+
+// Where the tip goes to pick up a cone or a napkin.
+pub const supplies = Point { x: 20, y: 14 }
+
+pub type Paddle {
+  pub readonly tip: Point = supplies,
+  pub readonly is_flipped: Bool = false,
+  // Held out for the customer to take. Any other move withdraws the offer.
+  pub readonly is_offered: Bool = false,
+  column: Column = 2,
+  row: Row = 1,
+  turn: Turn = 0,
+}
+
+pub fn Paddle.new() -> Paddle { Paddle {} }
+
+pub fn Paddle.station(self) -> Point { Point { x: column_x[@column], y: row_y[@row] } }
+
+// Where a hand has to close to catch the cones.
+pub fn Paddle.grip(self) -> Point {
+  (right, down) = cone_offsets[@turn]
+  @tip.moved(right, down)
+}
+
+pub fn Paddle.swing(edit self, direction: Direction) {
+  @is_offered = false
+  match direction {
+    :up => @row = max(@row - 1, 0)
+    :down => @row = min(@row + 1, row_y.size - 1)
+    :back => @column = max(@column - 1, 0)
+    :forward => @column = min(@column + 1, column_x.size - 1)
+  }
+}
+
+pub fn Paddle.flip(edit self) {
+  @is_offered = false
+  @is_flipped = not @is_flipped
+}
+
+// Holds the ice cream out in front of the customer, the right way up.
+pub fn Paddle.offer(edit self) {
+  @is_offered = true
+  @is_flipped = false
+  @column = column_x.size - 1
+  @row = 1
+}
+
+pub fn Paddle.withdraw_offer(edit self) { @is_offered = false }
+
+// Moves for one tick, toward the supplies or else toward its station.
+pub fn Paddle.glide(edit self, is_fetching: Bool) {
+  @tip = @tip.toward(if is_fetching { supplies } else { @station() }, speed)
+  @turn = if @is_flipped { min(@turn + 1, upside_down) } else { max(@turn - 1, 0) }
+}
