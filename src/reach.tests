@@ -1,0 +1,14 @@
+import ./geometry { Point }
+
+fn cone_at(y: Int) -> Sight {
+  grip = Point { x: 46, y }
+  Sight { tip: grip.moved(0, -5), grip, has_cone: true, is_flipped: false, is_offered: false }
+}
+
+test "the hand goes for where the cone was exactly one delay ago" (delay: Delay) {
+  var reach = Reach.new(delay, 0)
+  for tick in 0..60 {
+    reach.step(cone_at(tick))
+    expect reach.hand.target == if tick < delay { none } else { some(cone_at(tick - delay)) }
+  }
+}
