@@ -1,0 +1,35 @@
+import ./geometry { Point }
+
+fn cone_at(x: Int, y: Int) -> Sight {
+  tip = Point { x, y }
+  Sight { tip, grip: tip.moved(0, 5), has_cone: true, is_flipped: false, is_offered: false }
+}
+
+fn dodge_to(actual: Sight) -> Trick { recognize(:air(cone_at(46, 16), actual)) }
+
+test "a dodge is named for where the cone went" {
+  expect dodge_to(cone_at(46, 10)) == :sky_high
+  expect dodge_to(cone_at(46, 22)) == :limbo
+  expect dodge_to(cone_at(37, 16)) == :reel_in
+  expect dodge_to(cone_at(55, 16)) == :nose_tickler
+  expect dodge_to(cone_at(27, 10)) == :ding_dong
+  expect dodge_to(Sight { ..cone_at(46, 16), grip: Point { x: 46, y: 11 }, is_flipped: true })
+    == :somersault
+}
+
+test "a diagonal dodge goes by its longer side, and a tie by its height" {
+  expect dodge_to(cone_at(37, 10)) == :reel_in
+  expect dodge_to(cone_at(40, 10)) == :sky_high
+}
+
+test "a promise is only false if the customer had seen it" {
+  offered = Sight { ..cone_at(55, 16), is_offered: true }
+  expect recognize(:air(offered, cone_at(55, 10))) == :false_promise
+  expect dodge_to(offered) == :nose_tickler
+}
+
+test "a catch is named for what the hand was left with" {
+  expect recognize(:cone(false, false)) == :empty_cone
+  expect recognize(:cone(false, true)) == :scoop_thief
+  expect recognize(:cone(true, each(true, false))) == :dunce_cap
+}
