@@ -1,0 +1,76 @@
+// A customer's delight and patience, and the tip that comes of them.
+import ./customers { Purse }
+import ./tricks { Trick }
+
+pub const max_delight = 100
+pub type Delight = Int where 0 <= it <= max_delight
+
+const starting_delight = 10
+const cost_per_repeat = 5
+
+// Once patience has run out, a point of delight is lost this often.
+const ticks_per_point = 3
+
+// However little delight is left, an annoyed customer waits this many ticks before leaving.
+const last_chance = 75
+
+pub type Mood {
+  pub readonly delight: Delight = starting_delight,
+  // The ticks until delight starts turning into annoyance. It's negative after that.
+  pub readonly patience: Int,
+  // This trick is worth double while it's fresh.
+  pub readonly favorite: Trick,
+  pub readonly tricks: List<Trick> = [],
+}
+
+pub fn Mood.new(patience: Size, favorite: Trick) -> Mood { Mood { patience, favorite } }
+
+pub fn Mood.is_annoyed(self) -> Bool { @patience < 0 }
+
+pub fn Mood.has_had_enough(self) -> Bool { @patience <= -last_chance and @delight == 0 }
+
+pub fn Mood.enjoy(edit self, trick: Trick) {
+  // **Fresh tricks build delight, and repeats wear it down,** until it's full or gone.
+  claim if (old @tricks).has(trick) {
+    @delight < old @delight or @delight == 0
+  } else {
+    @delight > old @delight or @delight == max_delight
+  }
+
+  claim @tricks == old @tricks + [trick] and @patience == old @patience
+
+  repeats = @tricks.count(earlier => earlier == trick)
+  fresh_worth = if trick == @favorite { 2 * trick.worth } else { trick.worth }
+  change = if repeats == 0 { fresh_worth } else { -cost_per_repeat * repeats }
+  @delight = (@delight + change).clamp(0, max_delight)
+  @tricks.push(trick)
+}
+
+// One tick passes.
+pub fn Mood.wait(edit self) {
+  // Stalling never pays, and costs nothing while there's patience left.
+  claim @delight <= old @delight
+  claim if old @patience > 0 { @delight == old @delight }
+  claim @patience == old @patience - 1 and @tricks == old @tricks
+
+  @patience -= 1
+  if @is_annoyed() and @patience % ticks_per_point == 0 { @delight = max(@delight - 1, 0) }
+}
+
+// The tip, in lira, if the scoop changed hands now. A snatched one earns half.
+pub fn Mood.tip(self, purse: Purse, is_snatched: Bool) -> Purse {
+  claim result <= purse
+  claim if @delight == max_delight and not is_snatched { result == purse }
+  claim if @delight == 0 { result == 0 }
+
+  earned = purse * @delight / max_delight
+  if is_snatched { earned / 2 } else { earned }
+}
+
+// A happier customer never tips less, and being robbed never beats handing it over.
+pub proof fn delight_pays(sadder: Mood, happier: Mood, purse: Purse, is_snatched: Bool) {
+  require sadder.delight <= happier.delight
+
+  claim sadder.tip(purse, is_snatched) <= happier.tip(purse, is_snatched)
+  claim happier.tip(purse, true) <= happier.tip(purse, false)
+}

@@ -1,0 +1,39 @@
+fn after_tricks(tricks: [Trick]) -> Mood {
+  var mood = Mood.new(100, :ding_dong)
+  for trick in tricks { mood.enjoy(trick) }
+  mood
+}
+
+fn Mood.wait_for(edit self, ticks: Int) {
+  for _ in 0..ticks { @wait() }
+}
+
+test "a fresh trick adds its worth, and the favorite adds double" {
+  expect after_tricks([]).delight == 10
+  expect after_tricks([:limbo]).delight == 18
+  expect after_tricks([:ding_dong]).delight == 38
+  expect after_tricks(Trick.all).delight == 100
+}
+
+test "each repeat costs more than the last, even of the favorite" {
+  expect after_tricks([:ding_dong, :ding_dong]).delight == 33
+  expect after_tricks([:ding_dong, :ding_dong, :limbo, :ding_dong]).delight == 31
+}
+
+test "the tip holds until patience runs out, and then drains" {
+  var mood = after_tricks([:ding_dong, :empty_cone])
+  mood.wait_for(100)
+  expect mood.tip(60, false) == 30 and mood.tip(60, true) == 15 and not mood.is_annoyed()
+  mood.wait_for(75)
+  expect mood.tip(60, false) == 15 and mood.is_annoyed() and not mood.has_had_enough()
+  mood.wait_for(75)
+  expect mood.tip(60, false) == 0 and mood.has_had_enough()
+}
+
+test "a customer with no delight still gives the seller a last chance" {
+  var mood = after_tricks([:limbo, :limbo, :limbo, :limbo])
+  mood.wait_for(174)
+  expect mood.delight == 0 and not mood.has_had_enough()
+  mood.wait()
+  expect mood.has_had_enough()
+}
