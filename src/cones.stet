@@ -4,8 +4,7 @@ import ./geometry { Point }
 pub const cones_per_day = 20
 pub const max_nested = 3
 
-// A cone on the ground, with where and on which tick of the day it was let go.
-pub data Dropped { from: Point, tick: Int }
+const ground_y = 34
 
 pub type Cones {
   pub readonly in_stack: Size = cones_per_day,
@@ -14,7 +13,8 @@ pub type Cones {
   pub readonly in_hand: Size = 0,
   // In the hands of customers who have been served.
   pub readonly served: Size = 0,
-  pub readonly on_ground: List<Dropped> = [],
+  // Where each one lies, or how far it has fallen.
+  pub readonly on_ground: List<Point> = [],
 }
   // **No cone appears or vanishes.**
   claim @in_stack + @on_paddle + @in_hand + @served + @on_ground.size == cones_per_day
@@ -48,18 +48,18 @@ pub fn Cones.take_back(edit self) {
   @on_paddle += 1
 }
 
-pub fn Cones.drop_outer(edit self, dropped: Dropped) {
+pub fn Cones.drop_outer(edit self, from: Point) {
   require @on_paddle > 0
 
   @on_paddle -= 1
-  @on_ground.push(dropped)
+  @on_ground.push(from)
 }
 
-pub fn Cones.drop_from_hand(edit self, dropped: Dropped) {
+pub fn Cones.drop_from_hand(edit self, from: Point) {
   require @in_hand > 0
 
   @in_hand -= 1
-  @on_ground.push(dropped)
+  @on_ground.push(from)
 }
 
 // The customer gets the scoop, and every cone that's nested under it.
@@ -71,4 +71,11 @@ pub fn Cones.serve(edit self) {
 pub fn Cones.return_to_stack(edit self) {
   @in_stack += @on_paddle
   @on_paddle = 0
+}
+
+// One tick passes. Cones fall at different slants, so that they don't land in one heap.
+pub fn Cones.fall(edit self) {
+  for i in 0..@on_ground.size {
+    if @on_ground[i].y < ground_y { @on_ground[i] = @on_ground[i].moved(i % 3 - 1, 1) }
+  }
 }

@@ -1,4 +1,4 @@
-const dropped = Dropped { from: Point { x: 40, y: 20 }, tick: 0 }
+const dropped = Point { x: 40, y: 20 }
 
 // The stack, the paddle, the hand, those served and the ground.
 fn counts(cones: Cones) -> [Int; 5] {
@@ -39,4 +39,11 @@ test "cones that weren't served go back in the stack" {
   var cones = full_paddle()
   cones.return_to_stack()
   expect counts(cones) == [20, 0, 0, 0, 0]
+}
+
+test "a dropped cone falls as far as the ground" {
+  var cones = full_paddle()
+  cones.drop_outer(dropped)
+  for _ in 0..50 { cones.fall() }
+  expect cones.on_ground == [Point { x: 26, y: 34 }]
 }
