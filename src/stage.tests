@@ -1,0 +1,33 @@
+// Helpers for tests that play out a visit.
+import ./cones { Cones }
+import ./customers { Customer }
+import ./visit { Move, Visit }
+
+// The customer's favorite trick is the bell.
+pub fn visit_with(customer: Customer, nested: Int) -> Visit {
+  var cones = Cones.new()
+  for _ in 0..nested { cones.nest() }
+  Visit.new(customer, :ding_dong, 0, cones)
+}
+
+pub fn wait(edit visit: Visit, ticks: Int) {
+  for _ in 0..ticks { visit.tick() }
+}
+
+pub fn wait_until(edit visit: Visit, is_done: fn(Visit) -> Bool) {
+  for _ in 0..5000 {
+    if is_done(visit) { return }
+    visit.tick()
+  }
+
+  panic("it never happened")
+}
+
+// Makes these moves just before the next lunge lands, and waits for the hand to close.
+pub fn dodge(edit visit: Visit, moves: [Move]) {
+  wait_until(edit visit, now => now.reach.hand.pose is :lunging(5))
+  for move in moves { visit.play(move) }
+  wait(edit visit, 5)
+}
+
+pub fn finish(edit visit: Visit) { wait_until(edit visit, now => now.ending is not none) }
