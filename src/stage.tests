@@ -30,4 +30,11 @@ pub fn dodge(edit visit: Visit, moves: [Move]) {
   wait(edit visit, 5)
 }
 
+// Lets the hand catch the cones, and twists out of it.
+pub fn twist_free(edit visit: Visit) {
+  wait_until(edit visit, now => now.is_held())
+  visit.play(:twist)
+  visit.tick()
+}
+
 pub fn finish(edit visit: Visit) { wait_until(edit visit, now => now.ending is not none) }

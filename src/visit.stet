@@ -1,18 +1,24 @@
 // One customer's time at the stall, where the paddle and the hand meet.
-import ./cones { Cones }
+import ./cones { Cones, max_nested }
 import ./customers { Customer, Purse }
 import ./hand { Sight }
 import ./mood { Mood }
-import ./paddle { Direction, Paddle }
+import ./paddle { Direction, Paddle, supplies }
 import ./reach { Reach }
 import ./tricks { Touch, Trick, recognize }
 
 // How far from the middle of the cones a hand can close, and still catch them.
 const catch_radius = 2
 
-pub type Move = swing(Direction) | flip | offer
+// A twist loosens the outer layer for this many ticks. If no hand has it by then, it falls off.
+const twist_ticks = 5
 
-pub type Ending = served | snatched | stormed_off
+pub type Move = swing(Direction) | flip | twist | fetch_cone | fetch_napkin | offer
+
+pub type Ending = served | snatched | stormed_off | out_of_cones
+
+// A napkin on the paddle is always outside the cones.
+pub type Napkin = absent | wanted | wrapped
 
 // The latest trick, with what it did to the customer's delight, and how many ticks ago that was.
 pub data Reaction { trick: Trick, is_fresh: Bool, change: Int, age: Int = 0 }
@@ -23,6 +29,12 @@ pub type Visit {
   pub readonly reach: Reach,
   pub readonly mood: Mood,
   pub readonly paddle: Paddle = Paddle.new(),
+  pub readonly napkin: Napkin = :absent,
+  pub readonly is_napkin_in_hand: Bool = false,
+  // The cones that the paddle is on its way to fetch.
+  cones_wanted: Size = 0,
+  // The ticks that are left of a twist.
+  pub readonly twist: Size = 0,
   // While the hand has hold of the cones, the ticks until its owner notices and pulls them free.
   pub readonly tug: Size? = none,
   pub readonly reaction: Reaction? = none,
@@ -55,16 +67,29 @@ pub fn Visit.tip(self) -> Purse {
   match @ending {
     some(:served) => @mood.tip(@customer.purse, false)
     some(:snatched) => @mood.tip(@customer.purse, true)
-    some(:stormed_off) | none => 0
+    some(:stormed_off | :out_of_cones) | none => 0
   }
 }
 
 pub fn Visit.play(edit self, move: Move) {
   if @ending is not none { return }
   match move {
-    :swing(direction) => if not @is_held() { @paddle.swing(direction) }
-    :flip => if not @is_held() { @paddle.flip() }
     :offer => @paddle.offer()
+    :twist => if @twist == 0 {
+      @paddle.withdraw_offer()
+      @twist = twist_ticks
+    }
+    _ if @is_held() => {}
+    :swing(direction) => @paddle.swing(direction)
+    :flip => @paddle.flip()
+    :fetch_cone => if @cones_wanted < min(@cones.in_stack, max_nested - @cones.on_paddle) {
+      @paddle.withdraw_offer()
+      @cones_wanted += 1
+    }
+    :fetch_napkin => if @napkin is :absent and @cones.on_paddle + @cones_wanted > 0 {
+      @paddle.withdraw_offer()
+      @napkin = :wanted
+    }
   }
 }
 
@@ -73,11 +98,33 @@ pub fn Visit.tick(edit self) {
   if edit @reaction is some(reaction) { reaction.age += 1 }
   if @ending is not none { return }
 
-  if not @is_held() { @paddle.glide(false) }
+  if not @is_held() { @move_paddle() }
   @reach.step(@sight())
+  if @reach.hand.pose is not :closed(_) { @let_go() }
   if @feel() is some(touch) { @react(recognize(touch)) }
+  @unwind_twist()
   @mood.wait()
   if @due_ending() is some(ending) { @end(ending) }
+}
+
+fn Visit.move_paddle(edit self) {
+  @paddle.glide(is_fetching: @cones_wanted > 0 or @napkin is :wanted)
+  if @paddle.tip != supplies { return }
+
+  if @cones_wanted > 0 {
+    @cones_wanted -= 1
+
+    // A cone that was taken back on the way here may have filled the paddle.
+    if @cones.can_nest() { @cones.nest() }
+  } else if @napkin is :wanted {
+    @napkin = if @cones.on_paddle > 0 { :wrapped } else { :absent }
+  }
+}
+
+// The hand drops whatever it was fooled with.
+fn Visit.let_go(edit self) {
+  if @cones.in_hand > 0 { @cones.drop_from_hand(@reach.hand.at) }
+  @is_napkin_in_hand = false
 }
 
 fn Visit.is_hand_on_grip(self) -> Bool {
@@ -96,7 +143,41 @@ fn Visit.feel(edit self) -> Touch? {
     @tug = left - 1
   }
 
+  if @is_held() and @twist > 0 { return @slip_free() }
+  if @cones.in_hand > 0 and @cones.has_room() and @is_hand_on_grip() {
+    @cones.take_back()
+    return :cone_taken
+  }
+
   none
+}
+
+// Leaves the outer layer in the hand, and draws the paddle back to show what happened.
+fn Visit.slip_free(edit self) -> Touch {
+  @tug = none
+  @twist = 0
+  @paddle.swing(:back)
+  if @napkin is :wrapped {
+    @napkin = :absent
+    @is_napkin_in_hand = true
+    return :napkin
+  }
+
+  @cones.leave_outer_in_hand()
+  :cone(@paddle.is_flipped, @cones.on_paddle == 0)
+}
+
+// The last cone sticks to the scoop, so it only comes off in a hand.
+fn Visit.unwind_twist(edit self) {
+  if @twist == 0 { return }
+  @twist -= 1
+  if @twist > 0 { return }
+
+  if @napkin is :wrapped {
+    @napkin = :absent
+  } else if @cones.on_paddle > 1 {
+    @cones.drop_outer(@paddle.grip())
+  }
 }
 
 fn Visit.react(edit self, trick: Trick) {
@@ -110,11 +191,14 @@ fn Visit.due_ending(self) -> Ending? {
   if @is_held() and @paddle.is_offered { return :served }
   if @tug == 0 { return :snatched }
   if @mood.has_had_enough() and not @is_held() { return :stormed_off }
+  if @cones.in_stack + @cones.on_paddle + @cones.in_hand == 0 { return :out_of_cones }
   none
 }
 
 fn Visit.end(edit self, ending: Ending) {
+  @let_go()
   if ending is :served | :snatched { @cones.serve() } else { @cones.return_to_stack() }
+  @napkin = :absent
   @tug = none
   @ending = ending
 }

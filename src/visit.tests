@@ -1,4 +1,4 @@
-import ./stage { dodge, finish, visit_with, wait, wait_until }
+import ./stage { dodge, finish, twist_free, visit_with, wait, wait_until }
 
 test "every dodge works on every customer" {
   var visit = visit_with(each(Customer.all), 1)
@@ -69,4 +69,86 @@ test "a customer who's kept out of reach storms off with nothing" {
   visit.play(:swing(:back))
   finish(edit visit)
   expect visit.ending == :stormed_off and visit.tip() == 0 and visit.cones.in_stack == 20
+}
+
+test "twists peel off the napkin and then each cone, for every customer" {
+  var visit = visit_with(each(Customer.all), 1)
+  for move in [Move.fetch_napkin, :fetch_cone, :fetch_cone, :fetch_cone] { visit.play(move) }
+  twist_free(edit visit)
+  expect visit.is_napkin_in_hand and visit.cones.on_paddle == 3
+  twist_free(edit visit)
+  expect not visit.is_napkin_in_hand and visit.cones.in_hand == 1
+  visit.play(:flip)
+  visit.play(:swing(:forward))
+  visit.play(:swing(:forward))
+  visit.play(:swing(:up))
+  twist_free(edit visit)
+  visit.play(:flip)
+  twist_free(edit visit)
+  expect visit.mood.tricks == [:just_a_napkin, :empty_cone, :dunce_cap, :scoop_thief]
+  expect visit.cones.on_paddle == 0 and visit.cones.on_ground.size == 2
+}
+
+test "an empty cone can be taken back until it's dropped" {
+  var visit = visit_with(each(Customer.all), 2)
+  twist_free(edit visit)
+  var too_slow = copy visit
+  wait(edit visit, 20)
+  wait(edit too_slow, 40)
+  visit.play(:swing(:forward))
+  too_slow.play(:swing(:forward))
+  wait(edit visit, 5)
+  wait(edit too_slow, 5)
+  expect visit.mood.tricks == [:empty_cone, :take_back] and visit.cones.on_paddle == 2
+  expect too_slow.mood.tricks == [:empty_cone] and too_slow.cones.on_ground.size == 1
+}
+
+test "a twist works from just before the catch until the customer has had time to react" {
+  var visit = visit_with(each(Customer.all), 2)
+  wait_until(edit visit, now => now.reach.hand.pose is :lunging(10))
+  for late in -10..visit.customer.delay + 3 {
+    var trial = copy visit
+    wait(edit trial, 10 + late)
+    trial.play(:twist)
+    finish(edit trial)
+    expect trial.mood.tricks == if -5 <= late < visit.customer.delay { [:empty_cone] } else { [] }
+  }
+}
+
+test "a twist with no hand there drops a spare cone, but never the last" {
+  var visit = visit_with(:granny, 2)
+  for _ in 0..3 {
+    visit.play(:twist)
+    wait(edit visit, 6)
+  }
+
+  expect visit.cones.on_paddle == 1 and visit.cones.on_ground.size == 1
+  expect visit.mood.tricks.is_empty()
+}
+
+test "a bare scoop can't be served until it has a cone" {
+  var visit = visit_with(:granny, 1)
+  twist_free(edit visit)
+  wait(edit visit, 40)
+  visit.play(:offer)
+  wait(edit visit, 100)
+  expect visit.ending is none
+  visit.play(:fetch_cone)
+  visit.play(:offer)
+  finish(edit visit)
+  expect visit.ending == :served
+}
+
+test "the visit ends when the day's last cone is dropped" {
+  var cones = Cones.new()
+  while cones.in_stack > 0 {
+    cones.serve()
+    cones.nest()
+  }
+
+  var visit = Visit.new(:granny, :limbo, 0, cones)
+  twist_free(edit visit)
+  expect visit.ending is none
+  finish(edit visit)
+  expect visit.ending == :out_of_cones and visit.tip() == 0
 }
