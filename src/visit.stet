@@ -1,7 +1,7 @@
 // One customer's time at the stall, where the paddle and the hand meet.
 import ./cones { Cones, max_nested }
 import ./customers { Customer, Purse }
-import ./hand { Sight }
+import ./hand { Hand, Sight }
 import ./mood { Mood }
 import ./paddle { Direction, Paddle, supplies }
 import ./reach { Reach }
@@ -52,6 +52,8 @@ pub fn Visit.new(customer: Customer, favorite: Trick, rhythm: u8, take cones: Co
 
 pub fn Visit.is_held(self) -> Bool { @tug is not none }
 
+pub fn Visit.has_scoop(self) -> Bool { @ending is some(:served | :snatched) }
+
 pub fn Visit.sight(self) -> Sight {
   Sight {
     tip: @paddle.tip,
@@ -64,6 +66,9 @@ pub fn Visit.sight(self) -> Sight {
 
 // The mood is frozen once the visit has ended, so this is the tip as of that moment.
 pub fn Visit.tip(self) -> Purse {
+  claim result <= @customer.purse
+  claim if result > 0 { @has_scoop() }
+
   match @ending {
     some(:served) => @mood.tip(@customer.purse, false)
     some(:snatched) => @mood.tip(@customer.purse, true)
@@ -72,6 +77,10 @@ pub fn Visit.tip(self) -> Purse {
 }
 
 pub fn Visit.play(edit self, move: Move) {
+  // No key scores by itself, moves the hand or a cone, or changes a tip.
+  claim @mood == old @mood and @reach == old @reach and @cones == old @cones
+  claim @ending == old @ending and @customer == old @customer
+
   if @ending is not none { return }
   match move {
     :offer => @paddle.offer()
@@ -94,6 +103,24 @@ pub fn Visit.play(edit self, move: Move) {
 }
 
 pub fn Visit.tick(edit self) {
+  // The hand gets one step, which acts on the oldest sight and not on the paddle as it is now.
+  claim if old @ending is none {
+    @reach.hand == hand_after((old @reach).hand, (old @reach).pending[0])
+      and @reach.pending[..@reach.delay - 1] == (old @reach).pending[1..]
+      and @reach.delay == (old @reach).delay
+  }
+
+  // **A trick is something that happened to the hand.**
+  claim @mood.tricks == (old @mood).tricks
+    or @mood.tricks.last() is some(trick)
+      and @mood.tricks == (old @mood).tricks + [trick]
+      and has_just_happened(trick, old self, self)
+
+  // Only a trick adds delight, and a tip is final.
+  claim if @mood.tricks == (old @mood).tricks { @mood.delight <= (old @mood).delight }
+  claim if old @ending is not none { @ending == old @ending and @mood == old @mood }
+  claim @customer == old @customer
+
   @cones.fall()
   if edit @reaction is some(reaction) { reaction.age += 1 }
   if @ending is not none { return }
@@ -101,10 +128,31 @@ pub fn Visit.tick(edit self) {
   if not @is_held() { @move_paddle() }
   @reach.step(@sight())
   if @reach.hand.pose is not :closed(_) { @let_go() }
-  if @feel() is some(touch) { @react(recognize(touch)) }
+  touch = @feel()
   @unwind_twist()
   @mood.wait()
-  if @due_ending() is some(ending) { @end(ending) }
+  if touch is some(felt) {
+    @react(recognize(felt))
+  } else if @due_ending() is some(ending) {
+    @end(ending)
+  }
+}
+
+// Only for the claim on `tick`, which can't call a method that edits.
+fn hand_after(take before: Hand, seen: Sight?) -> Hand {
+  before.step(seen)
+  before
+}
+
+spec fn has_just_happened(trick: Trick, before: Visit, after: Visit) -> Bool {
+  had_caught = before.is_held() or after.reach.hand.pose is :snapping
+  match trick {
+    :just_a_napkin => had_caught and after.is_napkin_in_hand and after.napkin is :absent
+    :empty_cone | :scoop_thief | :dunce_cap => had_caught and after.cones.in_hand > 0
+    :take_back => after.cones.in_hand < before.cones.in_hand and after.cones.on_paddle > 0
+    else => after.reach.hand.pose is :snapping
+      and (after.cones.on_paddle == 0 or after.reach.hand.at.distance_to(after.paddle.grip()) > 2)
+  }
 }
 
 fn Visit.move_paddle(edit self) {

@@ -1,3 +1,4 @@
+import random
 import ./stage { dodge, finish, twist_free, visit_with, wait, wait_until }
 
 test "every dodge works on every customer" {
@@ -151,4 +152,54 @@ test "the visit ends when the day's last cone is dropped" {
   expect visit.ending is none
   finish(edit visit)
   expect visit.ending == :out_of_cones and visit.tip() == 0
+}
+
+const every_move: List<Move> = [
+  :swing(:up),
+  :swing(:down),
+  :swing(:back),
+  :swing(:forward),
+  :swing(:forward),
+  :flip,
+  :twist,
+  :twist,
+  :fetch_cone,
+  :fetch_napkin,
+  :offer,
+]
+
+// One tick of a player who presses a key at random about once in `pace` ticks, and often gets out
+// of a catch.
+fn fumble(edit visit: Visit, edit rng: random.Rng, pace: Int) {
+  if rng.below(pace) == 0 { visit.play(every_move[rng.below(every_move.size)]) }
+  if visit.is_held() and rng.below(3) == 0 { visit.play(:twist) }
+  visit.tick()
+}
+
+test "whatever is pressed, the customer leaves and nothing is left behind" (seed: u32) {
+  var rng = random.new(seed), visit = visit_with(each(Customer.all), 2)
+  pace = rng.between(1, 40)
+  for _ in 0..visit.customer.patience + 1500 {
+    fumble(edit visit, edit rng, pace)
+    if visit.cones.in_hand > 0 or visit.is_napkin_in_hand or visit.is_held() {
+      expect visit.reach.hand.pose is :snapping | :closed(_)
+    }
+
+    expect visit.cones.in_hand <= 1
+  }
+
+  expect visit.ending is not none and visit.cones.on_paddle == 0 and visit.cones.in_hand == 0
+  expect visit.has_scoop() == (visit.cones.served > 0)
+}
+
+test "nothing that the player does moves the hand within the reaction delay" (seed: u32) {
+  var rng = random.new(seed), visit = visit_with(each(Customer.all), 2)
+  for _ in 0..rng.below(200) { fumble(edit visit, edit rng, 30) }
+
+  var other = copy visit
+  for _ in 0..visit.customer.delay {
+    fumble(edit other, edit rng, 1)
+    visit.tick()
+    if visit.ending is none and other.ending is none { expect other.reach.hand == visit.reach.hand }
+  }
 }
