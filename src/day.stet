@@ -1,0 +1,93 @@
+// A day at the stall: one customer after another, out of one stack of cones.
+import random
+import ./cones { Cones }
+import ./customers { Customer, Purse }
+import ./tricks { Trick }
+import ./visit { Ending, Move, Visit }
+
+pub const arrival_ticks = 20
+pub const farewell_ticks = 75
+
+// The numbers are the ticks that have passed in that phase.
+pub type Phase =
+  | greeting(Size)  // waits for the player to begin
+  | teasing
+  | farewell(Size)
+  | closed
+
+pub data Receipt { customer: Customer, ending: Ending, different_tricks: Size, tip: Purse }
+
+pub type Day {
+  pub readonly visit: Visit,
+  pub readonly phase: Phase = :greeting(0),
+  // One for each customer who has finished, in the order that they came.
+  pub readonly receipts: List<Receipt> = [],
+  rng: random.Rng,
+}
+  // Nobody tips twice, or without their ice cream.
+  claim @receipts.size
+    == Int(@visit.customer) + if @phase is :greeting(_) | :teasing { 0 } else { 1 }
+  claim every i, receipt in @receipts { Int(receipt.customer) == i }
+  claim every receipt in @receipts { receipt.tip == 0 or receipt.ending is :served | :snatched }
+
+pub fn Day.new(seed: Int) -> Day {
+  var rng = random.new(seed)
+  visit = welcome(Customer.all[0], Cones.new(), edit rng)
+  Day { visit, rng }
+}
+
+// The scoop starts in two cones, unless that would leave a later customer without one.
+fn welcome(customer: Customer, take cones: Cones, edit rng: random.Rng) -> Visit {
+  claim result.customer == customer
+
+  if cones.can_nest() { cones.nest() }
+  if cones.can_nest() and cones.in_stack > customers_after(customer) { cones.nest() }
+  Visit.new(customer, Trick.all[rng.below(Trick.all.size)], u8(rng.below(256)), cones)
+}
+
+pub fn customers_after(customer: Customer) -> Int { Customer.all.size - 1 - Int(customer) }
+
+pub fn Day.tips(self) -> Int { @receipts.sum(receipt => receipt.tip) }
+
+pub fn Day.begin_teasing(edit self) {
+  if @phase is :greeting(_) { @phase = :teasing }
+}
+
+pub fn Day.play(edit self, move: Move) {
+  if @phase is :teasing { @visit.play(move) }
+}
+
+pub fn Day.tick(edit self) {
+  match @phase {
+    :greeting(ticks) => @phase = :greeting(min(ticks + 1, arrival_ticks))
+    :teasing => {
+      @visit.tick()
+      if @visit.ending is some(ending) {
+        @receipts.push(receipt_for(@visit, ending))
+        @phase = :farewell(0)
+      }
+    }
+    :farewell(ticks) if ticks < farewell_ticks => {
+      @visit.tick()
+      @phase = :farewell(ticks + 1)
+    }
+    :farewell(_) => @call_next()
+    :closed => {}
+  }
+}
+
+fn receipt_for(visit: Visit, ending: Ending) -> Receipt {
+  different_tricks = Trick.all.count(trick => visit.mood.tricks.has(trick))
+  Receipt { customer: visit.customer, ending, different_tricks, tip: visit.tip() }
+}
+
+fn Day.call_next(edit self) {
+  require @phase is :farewell(_)
+
+  if Customer.all.get(Int(@visit.customer) + 1) is some(next) and @visit.cones.in_stack > 0 {
+    @visit = welcome(next, @visit.cones, edit @rng)
+    @phase = :greeting(0)
+  } else {
+    @phase = :closed
+  }
+}

@@ -1,0 +1,70 @@
+// Plays a whole day, asking `player` for its moves before each tick.
+fn play_day(seed: Int, player: fn(Visit) -> List<Move>) -> Day {
+  var day = Day.new(seed)
+  for _ in 0..20_000 {
+    if day.phase is :closed { return day }
+    day.begin_teasing()
+    for move in player(day.visit) { day.play(move) }
+    day.tick()
+  }
+
+  panic("the day never ended")
+}
+
+test "a customer's patience lasts until the player begins" {
+  var day = Day.new(1)
+  day.play(:flip)
+  for _ in 0..2000 { day.tick() }
+  expect day.phase is :greeting(_) and day.visit == Day.new(1).visit
+}
+
+test "serving everyone at once earns a tenth of their purses" {
+  day = play_day(1, _ => [:offer])
+  expect day.receipts.map(receipt => receipt.tip) == [4, 6, 3, 10, 8, 10] and day.tips() == 41
+  expect day.visit.cones.served == 12 and day.visit.cones.in_stack == 8
+}
+
+test "doing nothing gets every scoop snatched" {
+  day = play_day(1, _ => [])
+  expect day.receipts.count(receipt => receipt.ending is :snatched) == 6 and day.tips() == 20
+}
+
+test "the stall closes early when the stack runs out" {
+  day = play_day(1, _ => [:fetch_cone, :twist])
+  expect day.receipts.size < 6 and day.visit.cones.on_ground.size == 20
+  expect day.receipts.last()?.ending == :out_of_cones
+}
+
+test "a spare cone isn't nested if a later customer needs it" {
+  var cones = Cones.new(), rng = random.new(1)
+  while cones.in_stack > 2 {
+    cones.nest()
+    cones.serve()
+  }
+
+  expect welcome(:critic, cones, edit rng).cones.on_paddle == 1
+  expect welcome(:keeper, cones, edit rng).cones.on_paddle == 2
+}
+
+// Dodges in seven different ways, and serves the scoop after `limit` tricks.
+fn showman(visit: Visit, limit: Int) -> List<Move> {
+  routine: List<List<Move>> = [
+    [:swing(:down)],
+    [:swing(:forward)],
+    [:flip],
+    [:swing(:up), :swing(:up)],
+    [:swing(:back), :swing(:back)],
+    [:swing(:back), :swing(:back)],
+    [:swing(:up)],
+  ]
+  done = visit.mood.tricks.size
+  pose = visit.reach.hand.pose
+  if done >= limit or (done >= 6 and pose is :closed(_)) { return [:offer] }
+  if pose is :lunging(5) { routine[min(done, 6)] } else { [] }
+}
+
+test "a good show beats serving at once, and beats dragging it out" (seed: u8) {
+  good = play_day(seed, visit => showman(visit, 6)).tips()
+  expect good > 5 * play_day(seed, visit => showman(visit, 0)).tips()
+  expect good > 5 * play_day(seed, visit => showman(visit, 14)).tips()
+}
