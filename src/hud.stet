@@ -1,0 +1,112 @@
+// The words and meters around the picture, on a frame of 80 by 24.
+import extra/tui { Frame, Style }
+import ./app
+import ./customers { Customer }
+import ./day { Day, customers_after }
+import ./mood { Mood, max_delight }
+import ./picture { Ink, ink_on }
+import ./scene
+import ./tricks { Trick }
+import ./visit { Visit }
+
+pub const columns = 80
+pub const rows = 24
+
+const stage_row = 2
+const tricks_row = 20
+const keys_row = 23
+const trick_columns = [0, 15, 27, 42, 56, 68]
+
+pub const paper: Ink = 233
+pub const plain = ink_on(252, paper)
+pub const faint = ink_on(244, paper)
+pub const gold = Style { ..ink_on(220, paper), bold: true }
+pub const pink = ink_on(211, paper)
+const green = ink_on(114, paper)
+const red = Style { ..ink_on(203, paper), bold: true }
+
+const keys = [
+  ("←↑↓→", "swing"),
+  ("F", "flip"),
+  ("Space", "twist"),
+  ("C", "cone"),
+  ("N", "napkin"),
+  ("Enter", "serve"),
+  ("Q", "quit"),
+]
+
+pub fn draw(edit frame: Frame, day: Day) {
+  for row in 0..rows { frame.put(0, row, " ".repeat(columns), plain) }
+  scene.paint(day).show(edit frame, stage_row)
+  draw_cone_counts(edit frame, day.visit)
+  draw_heading(edit frame, day)
+  draw_meters(edit frame, day.visit)
+  draw_tricks(edit frame, day.visit.mood)
+
+  frame.put(0, keys_row, "", plain)
+  for (key, action) in keys {
+    frame.append(key, gold)
+    frame.append(" {action}  ", faint)
+  }
+}
+
+pub fn put_right(edit frame: Frame, end: Int, row: Int, text: Str, style: Style) {
+  frame.put(end - text.char_count(), row, text, style)
+}
+
+fn draw_heading(edit frame: Frame, day: Day) {
+  customer = day.visit.customer
+  frame.put(0, 0, "{Int(customer) + 1}/{Customer.all.size} ", faint)
+  frame.append(customer.title, Style { ..plain, bold: true })
+  frame.append("  reacts in {(app.tick * customer.delay).ms()} ms", faint)
+  put_right(edit frame, columns, 0, "Tip jar ₺{day.tips()}", gold)
+}
+
+fn append_meter(edit frame: Frame, value: Int, full: Int, style: Style) {
+  width = 20
+  filled = (value * width).ceil_div(full)
+  frame.append("█".repeat(filled), style)
+  frame.append("░".repeat(width - filled), ink_on(238, paper))
+}
+
+fn draw_meters(edit frame: Frame, visit: Visit) {
+  mood = visit.mood
+  frame.put(0, 1, "Delight ", plain)
+  append_meter(edit frame, mood.delight, max_delight, if mood.is_annoyed() { red } else { pink })
+  frame.put(32, 1, "Patience ", plain)
+  if mood.is_annoyed() {
+    frame.append("ANNOYED!", red)
+  } else {
+    style = if mood.patience < scene.restless_ticks { red } else { green }
+    append_meter(edit frame, mood.patience, visit.customer.patience, style)
+  }
+
+  if visit.ending is none {
+    put_right(edit frame, columns, 1, "Tip now ₺{mood.tip(visit.customer.purse, false)}", plain)
+  }
+}
+
+// These are written on the front of the counter.
+fn draw_cone_counts(edit frame: Frame, visit: Visit) {
+  cones = visit.cones
+  sign = ink_on(223, 88)
+  is_short = cones.in_stack < customers_after(visit.customer)
+  frame.put(2, stage_row + 13, "      DONDURMA", Style { ..ink_on(220, 88), bold: true })
+  frame.put(2, stage_row + 14, "stack {cones.in_stack}", Style { ..sign, reverse: is_short })
+  frame.put(13, stage_row + 14, "paddle {cones.on_paddle}", sign)
+  frame.put(2, stage_row + 15, "hands {cones.in_hand + cones.served}", sign)
+  frame.put(13, stage_row + 15, "ground {cones.on_ground.size}", sign)
+}
+
+// A trick that this customer has seen is ticked off.
+pub fn marked(trick: Trick, mood: Mood) -> (Text, Style) {
+  if mood.tricks.has(trick) { return ("✓{trick.title}", ink_on(65, paper)) }
+  if trick == mood.favorite { ("♥{trick.title}", pink) } else { ("·{trick.title}", plain) }
+}
+
+fn draw_tricks(edit frame: Frame, mood: Mood) {
+  for i, trick in Trick.all {
+    (text, style) = marked(trick, mood)
+    frame.put(trick_columns[i % 6], tricks_row + i / 6, text, style)
+  }
+}
