@@ -111,6 +111,9 @@ pub const open_hand = "SSS.\n..SS\n.SSS"
 pub const spread_hand = "SS..\n..S.\nSSSS\n..SS\n.SS."
 pub const fist = "SSS\nSSS\n.SS"
 
+// Its fingers are outlined, to stand out against a cone.
+pub const grasp = "HSSS\nSSSS\nHSSS\n.HH."
+
 pub type Face = curious | intent | laughing | bored | furious
 
 // F is the skin of the face, which flushes.

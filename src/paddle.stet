@@ -25,7 +25,7 @@ pub const bell = Point { x: column_x[0], y: row_y[0] }
 pub const supplies = Point { x: 20, y: 14 }
 
 pub type Paddle {
-  pub readonly tip: Point = supplies,
+  pub readonly tip: Point = Point { x: column_x[2], y: row_y[1] },
   pub readonly is_flipped: Bool = false,
   // Held out for the customer to take. Any other move withdraws the offer.
   pub readonly is_offered: Bool = false,

@@ -17,7 +17,9 @@ pub const reaction_ticks = 36
 // With this many ticks of patience left, it starts to show.
 pub const restless_ticks = 100
 
+// A cone's rim, and the two colors of its pattern.
 const waffle: [Ink; 3] = [222, 214, 172]
+const toasted: [Ink; 3] = [130, 214, 172]
 const ghostly: [Ink; 3] = [61, 61, 61]
 const papery: [Ink; 3] = [231, 231, 252]
 
@@ -77,7 +79,10 @@ fn paint_cone(edit picture: Picture, tip: Point, grip: Point, layer: Int, inks: 
 }
 
 fn paint_treat(edit picture: Picture, tip: Point, grip: Point, cones: Int) {
-  for layer in 0..cones { paint_cone(edit picture, tip, grip, 2 * layer, waffle) }
+  for layer in 0..cones {
+    paint_cone(edit picture, tip, grip, layer, if layer % 2 == 0 { waffle } else { toasted })
+  }
+
   picture.stamp(tip.moved(-2, -3), art.scoop, ink_of)
 }
 
@@ -93,7 +98,7 @@ fn paint_paddle(edit picture: Picture, visit: Visit) {
   grip = visit.paddle.grip().moved(visit.twist % 2, 0)
   paint_treat(edit picture, tip, grip, visit.cones.on_paddle)
   if visit.napkin is :wrapped {
-    paint_cone(edit picture, tip, grip, 2 * visit.cones.on_paddle - 1, papery)
+    paint_cone(edit picture, tip, grip, visit.cones.on_paddle, papery)
   }
 }
 
@@ -180,6 +185,9 @@ fn paint_hand(edit picture: Picture, day: Day) {
   if visit.is_napkin_in_hand { picture.stamp(at.moved(-3, -4), art.napkin, ink_of) }
 
   match visit.reach.hand.pose {
+    _ if visit.has_scoop() or visit.is_held() or visit.cones.in_hand > 0 => {
+      picture.stamp(at.moved(-1, -1), art.grasp, ink_of)
+    }
     _ if visit.ending is not none => picture.stamp(at.moved(-1, -1), art.fist, ink_of)
     :resting | :stalking => picture.stamp(at.moved(-2, -1), art.open_hand, ink_of)
     :winding_up(_) | :lunging(_) => picture.stamp(at.moved(-2, -2), art.spread_hand, ink_of)
