@@ -1,6 +1,7 @@
 // The words and meters around the picture, on a frame of 80 by 24.
 import extra/tui { Frame, Style }
 import ./app
+import ./captions
 import ./customers { Customer }
 import ./day { Day, customers_after }
 import ./mood { Mood, max_delight }
@@ -14,6 +15,7 @@ pub const rows = 24
 
 const stage_row = 2
 const tricks_row = 20
+const advice_row = 22
 const keys_row = 23
 const trick_columns = [0, 15, 27, 42, 56, 68]
 
@@ -42,6 +44,7 @@ pub fn draw(edit frame: Frame, day: Day) {
   draw_heading(edit frame, day)
   draw_meters(edit frame, day.visit)
   draw_tricks(edit frame, day.visit.mood)
+  if day.phase is not :closed { draw_captions(edit frame, day) }
 
   frame.put(0, keys_row, "", plain)
   for (key, action) in keys {
@@ -96,6 +99,25 @@ fn draw_cone_counts(edit frame: Frame, visit: Visit) {
   frame.put(13, stage_row + 14, "paddle {cones.on_paddle}", sign)
   frame.put(2, stage_row + 15, "hands {cones.in_hand + cones.served}", sign)
   frame.put(13, stage_row + 15, "ground {cones.on_ground.size}", sign)
+}
+
+fn draw_captions(edit frame: Frame, day: Day) {
+  visit = day.visit
+  frame.put(0, advice_row, captions.advice(day), ink_on(117, paper))
+  if captions.banner(visit) is some(banner) {
+    style = Style { ..ink_on(16, if banner.is_good { 220 } else { 203 }), bold: true }
+    frame.put(34, stage_row, " {banner.text} ", style)
+  }
+
+  if captions.remark(day) is some(remark) {
+    put_right(edit frame, columns - 1, stage_row + 2, " {remark} ", ink_on(16, 231))
+  }
+
+  if captions.cue(visit) is some(cue) {
+    hand = visit.reach.hand.at
+    style = if cue is :ready { ink_on(250, 237) } else { Style { ..ink_on(16, 226), bold: true } }
+    frame.put(hand.x + 4, stage_row + hand.y / 2 - 2, " {cue.text} ", style)
+  }
 }
 
 // A trick that this customer has seen is ticked off.

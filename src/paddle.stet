@@ -38,6 +38,8 @@ pub fn Paddle.new() -> Paddle { Paddle {} }
 
 pub fn Paddle.station(self) -> Point { Point { x: column_x[@column], y: row_y[@row] } }
 
+pub fn Paddle.is_drawn_back(self) -> Bool { @column == 0 }
+
 // Where a hand has to close to catch the cones.
 pub fn Paddle.grip(self) -> Point {
   (right, down) = cone_offsets[@turn]

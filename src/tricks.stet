@@ -14,7 +14,7 @@ pub table Trick | title: Str      | worth: Int | recipe: Str {
   just_a_napkin | "Just a napkin" | 12         | "wrap a napkin, let them grab it, and twist"
   scoop_thief   | "Scoop thief"   | 16         | "let them grab your last cone, and twist"
   dunce_cap     | "Dunce cap"     | 16         | "flip, let them grab a cone, and twist"
-  take_back     | "Take-back"     | 16         | "swing back into the empty cone they hold"
+  take_back     | "Take-back"     | 16         | "swing the scoop into the empty cone they hold"
 }
 
 // Something that a hand felt.

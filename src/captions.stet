@@ -1,0 +1,117 @@
+// What's said about the play: the customer's remarks, the latest result and the advice.
+import ./day { Day }
+import ./scene { reaction_ticks, restless_ticks }
+import ./tricks { Trick }
+import ./visit { Visit }
+
+table exclamation(trick: Trick) -> Str {
+  :sky_high      => "Whoa, up there!"
+  :limbo         => "Down there now?"
+  :reel_in       => "Come back here!"
+  :nose_tickler  => "Ha! My nose!"
+  :somersault    => "How does it stay on?"
+  :ding_dong     => "Ha ha! Ding dong!"
+  :false_promise => "But you promised!"
+  :empty_cone    => "Got it! ...It's empty?"
+  :just_a_napkin => "A napkin?! Ha ha!"
+  :scoop_thief   => "Where's my scoop?"
+  :dunce_cap     => "Is it a hat?"
+  :take_back     => "Not even the cone?!"
+}
+
+const complaints = ["Seen that one.", "That again?", "Is that all you know?"]
+
+pub fn remark(day: Day) -> Str? {
+  visit = day.visit
+  if day.phase is :greeting(_) { return visit.customer.greeting }
+  if visit.ending is some(ending) {
+    return match ending {
+      :served if visit.mood.is_annoyed() => "Finally."
+      :served if visit.mood.delight >= 70 => "Bravo! Teşekkürler!"
+      :served if visit.mood.delight >= 40 => "That was fun!"
+      :served => "Oh. Is that it?"
+      :snatched => "Too slow! It's mine!"
+      :stormed_off => "Keep your ice cream!"
+      :out_of_cones => "No cones? Really?"
+    }
+  }
+
+  if visit.mood.is_annoyed() { return "Just GIVE it to me!" }
+  if visit.reaction is some(last) and last.age < reaction_ticks {
+    if last.is_fresh { return exclamation(last.trick) }
+    repeats = visit.mood.tricks.count(trick => trick == last.trick) - 1
+    return complaints[min(repeats, complaints.size) - 1]
+  }
+
+  if visit.mood.patience < restless_ticks { "All right, very funny..." } else { none }
+}
+
+pub data Banner { text: Text, is_good: Bool }
+
+pub fn banner(visit: Visit) -> Banner? {
+  if visit.ending is some(ending) {
+    text = match ending {
+      :served => "Served! Tip ₺{visit.tip()}"
+      :snatched => "Snatched! Half tip ₺{visit.tip()}"
+      :stormed_off => "Stormed off! No tip"
+      :out_of_cones => "Out of cones! No tip"
+    }
+
+    return Banner { text, is_good: ending is :served }
+  }
+
+  last = try visit.reaction
+  if last.age >= reaction_ticks { return none }
+  if not last.is_fresh {
+    return Banner { text: "{last.trick.title} again -{-last.change}", is_good: false }
+  }
+
+  heart = if last.trick == visit.mood.favorite { " ♥" } else { "" }
+  Banner { text: "{last.trick.title}! +{last.change}{heart}", is_good: true }
+}
+
+pub table Cue | text: Str {
+  ready       | "ready"
+  dodge       | "NOW!"
+  twist       | "TWIST!"
+}
+
+// Shown over the hand, so that the player needn't look away from it. There's none during an
+// offer, when the player most likely wants to be caught.
+pub fn cue(visit: Visit) -> Cue? {
+  if visit.ending is not none or visit.paddle.is_offered { return none }
+  if visit.is_held() { return :twist }
+  match visit.reach.hand.pose {
+    :winding_up(_) => :ready
+    // The quickest customers can still see a move that's made as the lunge begins.
+    :lunging(left) => if left <= visit.reach.delay { :dodge } else { :ready }
+    :resting | :stalking | :snapping | :closed(_) => none
+  }
+}
+
+fn how_to(trick: Trick) -> Text { "{trick.title}: {trick.recipe}." }
+
+// The most urgent thing for the player to know.
+pub fn advice(day: Day) -> Text {
+  visit = day.visit
+  mood = visit.mood
+  if day.phase is :greeting(_) { return "Enter begins. ♥ {how_to(mood.favorite)}" }
+  if visit.ending is not none { return "" }
+  if visit.is_held() {
+    return "Caught! Space twists free, and Enter gives in gracefully."
+  }
+
+  if visit.cones.in_hand > 0 and not mood.tricks.has(:take_back) { return how_to(:take_back) }
+  if visit.cones.on_paddle == 0 { return "Nobody reaches for a bare scoop. C fetches a cone." }
+  if visit.paddle.is_offered { return "Hold still, and let them take it." }
+  if mood.is_annoyed() { return "The tip is melting away. Enter serves the scoop!" }
+  if mood.patience < restless_ticks { return "Their patience is nearly gone. Enter serves it." }
+  if visit.paddle.is_drawn_back() {
+    return "That's out of their reach. Swing forward to tempt them."
+  }
+
+  if not mood.tricks.has(mood.favorite) { return "♥ {how_to(mood.favorite)}" }
+
+  fresh = Trick.all.first_where(trick => not mood.tricks.has(trick))
+  if fresh is some(trick) { how_to(trick) } else { "They've seen it all. Enter serves the scoop." }
+}

@@ -1,0 +1,48 @@
+import ./customers { Customer }
+import ./stage { dodge, finish, visit_with, wait, wait_until }
+
+test "a dodge on any tick that says NOW! fools any customer" {
+  var visit = visit_with(each(Customer.all), 1), chances = 0
+  wait_until(edit visit, now => cue(now) == :dodge)
+  while cue(visit) == :dodge {
+    var trial = copy visit
+    trial.play(:swing(:up))
+    wait(edit trial, 10)
+    expect trial.mood.tricks == [:sky_high]
+    chances += 1
+    visit.tick()
+  }
+
+  expect chances >= 8 and cue(visit) == :twist
+}
+
+test "the banner names the trick and what it did, and then the tip" {
+  var visit = visit_with(:banker, 1)
+  expect banner(visit) is none
+  dodge(edit visit, [:flip])
+  expect banner(visit) == Banner { text: "Somersault! +10", is_good: true }
+  dodge(edit visit, [:flip])
+  expect banner(visit) == Banner { text: "Somersault again -5", is_good: false }
+  wait(edit visit, reaction_ticks)
+  expect banner(visit) is none
+  finish(edit visit)
+  expect banner(visit) == Banner { text: "Snatched! Half tip ₺7", is_good: false }
+}
+
+test "the advice and the remarks follow a visit that's left too long" {
+  var day = Day.new(1)
+  expect advice(day).starts_with("Enter begins. ♥ Just a napkin")
+  expect remark(day) == "Be gentle, dear."
+  day.begin_teasing()
+  day.play(:swing(:back))
+  day.play(:swing(:back))
+  expect advice(day).contains("out of their reach") and remark(day) is none
+  while not day.visit.mood.is_annoyed() { day.tick() }
+  expect advice(day).contains("melting") and remark(day) == "Just GIVE it to me!"
+  while day.phase is :teasing { day.tick() }
+  expect remark(day) == "Keep your ice cream!"
+}
+
+test "every recipe fits on the line" {
+  expect "Enter begins. ♥ {how_to(each(Trick.all))}".char_count() <= 80
+}
