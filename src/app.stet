@@ -6,11 +6,14 @@ import ./visit { Move }
 
 pub const tick = 40ms
 
-// `proceed` is whatever comes next: greet, serve or open for another day.
-pub type Command = move(Move) | proceed
+// `proceed` is whatever comes next, such as opening the stall or serving the scoop.
+pub type Command = move(Move) | proceed | pause
+
+pub type Screen = title | playing | paused
 
 pub type App {
   pub readonly day: Day,
+  pub readonly screen: Screen = :title,
   // The most tips from an earlier day since the program started.
   pub readonly best: Int? = none,
   rng: random.Rng,
@@ -18,12 +21,20 @@ pub type App {
 
 pub fn App.new(seed: Int) -> App { App { day: Day.new(seed), rng: random.new(seed) } }
 
-pub fn App.tick(edit self) { @day.tick() }
+pub fn App.tick(edit self) {
+  if @screen is :playing { @day.tick() }
+}
 
 pub fn App.obey(edit self, command: Command) {
+  if @screen is not :playing {
+    if command is :proceed or (command is :pause and @screen is :paused) { @screen = :playing }
+    return
+  }
+
   match command {
     :move(move) => @day.play(move)
     :proceed => @proceed()
+    :pause => @screen = :paused
   }
 }
 

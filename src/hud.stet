@@ -34,17 +34,18 @@ const keys = [
   ("C", "cone"),
   ("N", "napkin"),
   ("Enter", "serve"),
+  ("P", "pause"),
   ("Q", "quit"),
 ]
 
-pub fn draw(edit frame: Frame, day: Day) {
+pub fn draw(edit frame: Frame, day: Day, has_captions: Bool) {
   for row in 0..rows { frame.put(0, row, " ".repeat(columns), plain) }
   scene.paint(day).show(edit frame, stage_row)
   draw_cone_counts(edit frame, day.visit)
   draw_heading(edit frame, day)
   draw_meters(edit frame, day.visit)
   draw_tricks(edit frame, day.visit.mood)
-  if day.phase is not :closed { draw_captions(edit frame, day) }
+  if has_captions and day.phase is not :closed { draw_captions(edit frame, day) }
 
   frame.put(0, keys_row, "", plain)
   for (key, action) in keys {

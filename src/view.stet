@@ -2,6 +2,7 @@
 import extra/term_ui as ui
 import extra/tui { Frame, Key }
 import ./app { App, Command }
+import ./cards
 import ./hud
 
 fn command_for(key: Key) -> Command? {
@@ -14,6 +15,7 @@ fn command_for(key: Key) -> Command? {
     :char(' ') => :move(:twist)
     :char('c') => :move(:fetch_cone)
     :char('n') => :move(:fetch_napkin)
+    :char('p' | '?') => :pause
     :enter => :proceed
     else => none
   }
@@ -44,7 +46,15 @@ pub fn show(edit state: App) {
 
 fn draw_centered(edit frame: Frame, state: App) {
   var screen = Frame.new((hud.columns, hud.rows))
-  hud.draw(edit screen, state.day)
+  hud.draw(edit screen, state.day, has_captions: state.screen is :playing)
+  match state.screen {
+    :title => cards.draw_title(edit screen)
+    :paused => cards.draw_tricks(edit screen, state.day.visit.mood)
+    :playing => if state.day.phase is :closed {
+      cards.draw_takings(edit screen, state.day, state.best)
+    }
+  }
+
   left = max(frame.columns - hud.columns, 0) / 2
   top = max(frame.rows - hud.rows, 0) / 2
   frame.put_frame(left, top, screen)

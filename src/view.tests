@@ -1,4 +1,6 @@
 // A Session runs the view with no terminal.
+import random
+import ./tricks { Trick }
 
 type Player { state: App, session: ui.Session }
 
@@ -37,7 +39,7 @@ fn Player.wait_until(edit self, is_done: fn(App) -> Bool) {
 // A player whose first customer has just begun to reach.
 fn at_the_stall() -> Player {
   var player = Player.new()
-  player.press("\r")
+  player.press("\r\r")
   player
 }
 
@@ -90,6 +92,52 @@ test "the game waits while the window is too small" {
   player.session.resize((120, 40))
   player.wait(5)
   expect player.state.day.visit != before and player.screen().contains("Granny")
+}
+
+test "the title card comes first, and Enter opens the stall" {
+  var player = Player.new()
+  expect player.screen().contains("ALMOST YOUR ICE CREAM")
+  player.press("\r")
+  expect player.screen().contains("Be gentle, dear.")
+}
+
+test "a pause lists the tricks, and nothing moves during it" {
+  var player = at_the_stall()
+  player.wait(10)
+  player.press(each("p", "?"))
+  before = player.state.day.visit
+  player.press("wf c")
+  player.wait(20)
+  screen = player.screen()
+  expect Trick.all.all(trick => screen.contains(trick.recipe))
+  player.press(each("p", "\r"))
+  expect player.state.day.visit == before and not player.screen().contains("PAUSED")
+}
+
+test "the day ends with its takings, and another can begin" {
+  var player = at_the_stall()
+  while player.state.day.phase is not :closed {
+    player.state.obey(:proceed)
+    player.state.tick()
+  }
+
+  screen = player.screen()
+  expect screen.contains("Kemal the banker    served        0 tricks   ₺10")
+  expect screen.contains("CLOSING TIME") and screen.contains("₺41")
+  player.press("\r")
+  expect player.screen().contains("Tip jar ₺0") and player.screen().contains("stack 18")
+}
+
+test "a whole day of random keys can be played and drawn" (seed: u32) {
+  set_time_limit(120s)
+  var player = at_the_stall(), rng = random.new(seed)
+  keys = ["w", "s", "a", "d", "d", "f", " ", " ", "c", "n", "p", "\r"]
+  while player.state.day.phase is not :closed {
+    player.press(keys[rng.below(keys.size)])
+    for _ in 0..rng.below(40) { player.state.tick() }
+  }
+
+  expect player.screen().contains("Q quit")
 }
 
 test "Q quits at any size" {

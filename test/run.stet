@@ -29,9 +29,11 @@ fn main() {
   :started(child) = exec.start(program, options) else panic("it didn't start")
   terminal = Exec.stream(child, :input) else panic("it has no terminal")
   var screen = tui.Pane.new(80, 24, 0)
-  wait_for(terminal, edit screen, "Granny Nermin")
+  wait_for(terminal, edit screen, "ALMOST YOUR ICE CREAM")
   terminal.add("\r".bytes)
-  wait_for(terminal, edit screen, "Tip jar ₺2")
+  wait_for(terminal, edit screen, "Enter begins")
+  terminal.add("\r".bytes)
+  wait_for(terminal, edit screen, "Snatched! Half tip ₺2")
   terminal.add("q".bytes)
 
   // Read to the end, since it can't end while the terminal's buffer is full.
