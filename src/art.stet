@@ -105,7 +105,7 @@ pub const napkin = """
   ..W..
   """
 
-pub const fallen_cone = "YO...\nOYOYO"
+pub const fallen_cone = "CO....\nCYOYOB\nCOYB.."
 
 pub const open_hand = "SSS.\n..SS\n.SSS"
 pub const spread_hand = "SS..\n..S.\nSSSS\n..SS\n.SS."

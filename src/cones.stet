@@ -4,7 +4,7 @@ import ./geometry { Point }
 pub const cones_per_day = 20
 pub const max_nested = 3
 
-const ground_y = 34
+const ground_y = 33
 
 pub type Cones {
   pub readonly in_stack: Size = cones_per_day,

@@ -45,5 +45,5 @@ test "a dropped cone falls as far as the ground" {
   var cones = full_paddle()
   cones.drop_outer(dropped)
   for _ in 0..50 { cones.fall() }
-  expect cones.on_ground == [Point { x: 26, y: 34 }]
+  expect cones.on_ground == [Point { x: 27, y: 33 }]
 }

@@ -8,7 +8,7 @@ pub table Trick | title: Str      | worth: Int | recipe: Str {
   reel_in       | "Reel in"       | 8          | "as they lunge, swing back"
   nose_tickler  | "Nose tickler"  | 10         | "as they lunge, swing toward them"
   somersault    | "Somersault"    | 10         | "as they lunge, flip"
-  ding_dong     | "Ding dong"     | 14         | "as they lunge, swing into the bell"
+  ding_dong     | "Ding dong"     | 14         | "wait beside the bell, and dodge into it"
   false_promise | "False promise" | 14         | "offer it, then dodge the lunge"
   empty_cone    | "Empty cone"    | 12         | "let them grab a nested cone, and twist"
   just_a_napkin | "Just a napkin" | 12         | "wrap a napkin, let them grab it, and twist"
