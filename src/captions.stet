@@ -1,5 +1,6 @@
 // What's said about the play: the customer's remarks, the latest result and the advice.
 import ./day { Day }
+import ./mood { max_delight }
 import ./scene { reaction_ticks, restless_ticks }
 import ./tricks { Trick }
 import ./visit { Visit }
@@ -62,12 +63,22 @@ pub fn banner(visit: Visit) -> Banner? {
 
   last = try visit.reaction
   if last.age >= reaction_ticks { return none }
+
+  // There's no change if their delight was already full, or gone.
+  points = if last.change > 0 {
+    " +{last.change}"
+  } else if last.change < 0 {
+    " {last.change}"
+  } else {
+    ""
+  }
+
   if not last.is_fresh {
-    return Banner { text: "{last.trick.title} again -{-last.change}", is_good: false }
+    return Banner { text: "{last.trick.title} again{points}", is_good: false }
   }
 
   heart = if last.trick == visit.mood.favorite { " ♥" } else { "" }
-  Banner { text: "{last.trick.title}! +{last.change}{heart}", is_good: true }
+  Banner { text: "{last.trick.title}!{points}{heart}", is_good: true }
 }
 
 pub table Cue | text: Str {
@@ -105,6 +116,7 @@ pub fn advice(day: Day) -> Text {
   if visit.cones.on_paddle == 0 { return "Nobody reaches for a bare scoop. C fetches a cone." }
   if visit.paddle.is_offered { return "Hold still, and let them take it." }
   if mood.is_annoyed() { return "The tip is melting away. Enter serves the scoop!" }
+  if mood.delight == max_delight { return "They couldn't be happier. Enter serves the scoop." }
   if mood.patience < restless_ticks { return "Their patience is nearly gone. Enter serves it." }
   if visit.paddle.is_drawn_back() {
     return "That's out of their reach. Swing forward to tempt them."

@@ -29,6 +29,12 @@ test "the banner names the trick and what it did, and then the tip" {
   expect banner(visit) == Banner { text: "Snatched! Half tip ₺7", is_good: false }
 }
 
+test "a repeat that has no delight left to cost shows no points" {
+  var visit = visit_with(:granny, 1)
+  for _ in 0..5 { dodge(edit visit, [:flip]) }
+  expect banner(visit)?.text == "Somersault again"
+}
+
 test "the advice and the remarks follow a visit that's left too long" {
   var day = Day.new(1)
   expect advice(day).starts_with("Enter begins. ♥ Just a napkin")

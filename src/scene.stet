@@ -125,7 +125,7 @@ fn hand_position(day: Day) -> Point {
 pub fn expression(visit: Visit) -> Face {
   if visit.ending is some(:stormed_off | :out_of_cones) { return :furious }
   if visit.has_scoop() {
-    return if visit.mood.delight >= 40 { :laughing } else { :bored }
+    return if visit.mood.delight >= 40 and not visit.mood.is_annoyed() { :laughing } else { :bored }
   }
 
   if visit.mood.is_annoyed() { return :furious }
