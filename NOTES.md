@@ -18,3 +18,23 @@
 5. **The tip is earned by timing.** It follows the delight at the moment that the scoop changes
    hands, stalling never raises it, and nobody tips twice or without their ice cream.
 6. **The game never gets stuck.** Every customer leaves in the end, whatever I press.
+
+## Other rules
+- A customer only lunges at a cone that they've seen hold still. They don't reach for a bare scoop,
+  or for the stations nearest the stall.
+- While a hand has hold of the cones, only Space and Enter work. After one reaction delay, the
+  customer pulls the ice cream free.
+- A twist may come up to 200 ms before the catch. If no hand takes hold, the napkin or a spare cone
+  falls off. The last cone only comes off in a hand.
+- A twist that works draws the paddle back one station. The customer drops the empty cone or the
+  napkin about a second and a half after catching it.
+- If a miss fits several tricks, the order is False promise, Ding dong, Somersault, and then the
+  direction in which the cone went farthest. An upside-down cone is always a Dunce cap.
+- A trick is fresh again for each new customer. Their favorite is chosen at random.
+- An annoyed customer storms off, with no tip, when their delight is gone and three seconds have
+  passed. The cones on the paddle go back in the stack.
+- A scoop starts in two cones, or in one if later customers need the rest. The customer gets all the
+  cones that are under it. Napkins never run out.
+- If no cone is left for a customer, the stall closes early.
+- The game waits between customers, and while the window is too small.
+- Nothing is saved. The best day's tips are remembered until the program ends.
