@@ -58,6 +58,11 @@ pub fn Day.play(edit self, move: Move) {
 }
 
 pub fn Day.tick(edit self) {
+  // The receipt is written as the visit ends, for the tip as of that moment.
+  claim if old @phase is :teasing and @visit.ending is not none {
+    @receipts.last() is some(receipt) and receipt.tip == @visit.tip()
+  }
+
   match @phase {
     :greeting(ticks) => @phase = :greeting(min(ticks + 1, arrival_ticks))
     :teasing => {

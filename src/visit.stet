@@ -42,6 +42,8 @@ pub type Visit {
 }
 
 pub fn Visit.new(customer: Customer, favorite: Trick, rhythm: u8, take cones: Cones) -> Visit {
+  claim result.reach.delay == customer.delay and result.cones == old cones
+
   Visit {
     customer,
     cones,
@@ -68,6 +70,7 @@ pub fn Visit.sight(self) -> Sight {
 pub fn Visit.tip(self) -> Purse {
   claim result <= @customer.purse
   claim if result > 0 { @has_scoop() }
+  claim if @has_scoop() { result == @mood.tip(@customer.purse, @ending == :snatched) }
 
   match @ending {
     some(:served) => @mood.tip(@customer.purse, false)
@@ -145,13 +148,14 @@ fn hand_after(take before: Hand, seen: Sight?) -> Hand {
 }
 
 spec fn has_just_happened(trick: Trick, before: Visit, after: Visit) -> Bool {
-  had_caught = before.is_held() or after.reach.hand.pose is :snapping
+  is_closing = after.reach.hand.pose is :snapping
+  is_on_grip = after.reach.hand.at.distance_to(after.paddle.grip()) <= 2
+  had_caught = before.is_held() or (is_closing and is_on_grip)
   match trick {
     :just_a_napkin => had_caught and after.is_napkin_in_hand and after.napkin is :absent
     :empty_cone | :scoop_thief | :dunce_cap => had_caught and after.cones.in_hand > 0
     :take_back => after.cones.in_hand < before.cones.in_hand and after.cones.on_paddle > 0
-    else => after.reach.hand.pose is :snapping
-      and (after.cones.on_paddle == 0 or after.reach.hand.at.distance_to(after.paddle.grip()) > 2)
+    else => is_closing and (after.cones.on_paddle == 0 or not is_on_grip)
   }
 }
 
