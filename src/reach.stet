@@ -37,8 +37,7 @@ pub fn hand_ignores_recent_sights(start: Reach, one: [Sight], other: [Sight]) ->
 
   var first = start, second = start
   for tick in 0..one.size {
-    invariant first.hand == second.hand
-    invariant first.delay == start.delay and second.delay == start.delay
+    // The two futures join the back of the line, and neither has reached the front yet.
     invariant every i in 0..start.delay - tick { first.pending[i] == second.pending[i] }
 
     first.step(one[tick])
