@@ -1,5 +1,6 @@
 // A Session runs the view with no terminal.
 import random
+import ./customers { Customer }
 import ./tricks { Trick }
 
 type Player { state: App, session: ui.Session }
@@ -48,6 +49,57 @@ test "the screen shows the customer, the cones and the keys" {
   screen = player.screen()
   expect screen.contains("1/6 Granny Nermin  reacts in 800 ms") and screen.contains("Tip now ₺4")
   expect screen.contains("stack 18") and screen.contains("paddle 2") and screen.contains("Q quit")
+}
+
+// Runs the clock in steps that are much finer than a tick, and returns how long it took.
+fn Player.time_until(edit self, is_done: fn(App) -> Bool) -> Duration {
+  for steps in 0..200 {
+    if is_done(@state) { return 10ms * steps }
+    @session.advance(10ms)
+    _ = @screen()
+  }
+
+  panic("it never happened")
+}
+
+// Serves everyone who comes before this customer, without drawing any of it.
+fn at_the_stall_with(customer: Customer) -> Player {
+  var player = at_the_stall()
+  while player.state.day.visit.customer != customer {
+    player.state.obey(:proceed)
+    player.state.tick()
+  }
+
+  player.state.obey(:proceed)
+  player
+}
+
+test "by the clock, a customer takes as long to react as the screen says" {
+  (customer, delay) = each(
+    (Customer.granny, 800ms),
+    (Customer.tourist, 680ms),
+    (Customer.child, 560ms),
+    (Customer.banker, 480ms),
+    (Customer.critic, 400ms),
+    (Customer.keeper, 320ms),
+  )
+  var player = at_the_stall_with(customer)
+  expect player.screen().contains("{customer.title}  reacts in {delay.ms()} ms")
+  start = player.state.day.visit.paddle.tip
+  player.press("w")
+  _ = player.time_until(now => now.day.visit.paddle.tip != start)
+  moved = player.state.day.visit.paddle.tip
+  expect player.time_until(now => now.day.visit.reach.hand.target?.tip == moved) == delay
+}
+
+test "keys don't hurry the clock" {
+  var player = at_the_stall()
+  for _ in 0..25 {
+    player.press("wsx")
+    player.wait(1)
+  }
+
+  expect player.state.day.visit.mood.patience == Customer.granny.patience - 25
 }
 
 test "each dodge key earns its trick" {
