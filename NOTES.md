@@ -36,5 +36,5 @@
 - A scoop starts in two cones, or in one if later customers need the rest. The customer gets all the
   cones that are under it. Napkins never run out.
 - If no cone is left for a customer, the stall closes early.
-- The game waits between customers, and while the window is too small.
+- The game waits between customers, and while the window is too small, when only Q works.
 - Nothing is saved. The best day's tips are remembered until the program ends.

@@ -69,6 +69,9 @@ pub fn Paddle.offer(edit self) {
   @row = 1
 }
 
+// Offers the ice cream where it is, to a hand that already has hold of it.
+pub fn Paddle.give_in(edit self) { @is_offered = true }
+
 pub fn Paddle.withdraw_offer(edit self) { @is_offered = false }
 
 // Moves for one tick, toward the supplies or else toward its station.

@@ -23,19 +23,20 @@ fn command_for(key: Key) -> Command? {
 
 // This runs again after every key or timer, so change the state only inside a handler.
 pub fn show(edit state: App) {
-  ui.intercept_keys(event => {
-    :key(typed, :plain) = event else return false
-
-    // Caps Lock shouldn't cost anyone an ice cream.
-    key: Key = if typed is :char(letter) { :char(letter.lower_ascii()) } else { typed }
-    if key is :char('q') { ui.quit() }
-    if command_for(key) is some(command) { state.obey(command) }
-    true
-  })
-
   ui.with_size((columns, rows) => {
-    // The game waits while it can't be seen.
-    if columns < hud.columns or rows < hud.rows {
+    // The game waits while it can't be seen, and takes no key but Q.
+    is_visible = columns >= hud.columns and rows >= hud.rows
+    ui.intercept_keys(event => {
+      :key(typed, :plain) = event else return false
+
+      // Caps Lock shouldn't cost anyone an ice cream.
+      key: Key = if typed is :char(letter) { :char(letter.lower_ascii()) } else { typed }
+      if key is :char('q') { ui.quit() }
+      if is_visible and command_for(key) is some(command) { state.obey(command) }
+      true
+    })
+
+    if not is_visible {
       return ui.text("Make the window at least {hud.columns} by {hud.rows}, or press Q to quit.")
     }
 

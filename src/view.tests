@@ -146,6 +146,19 @@ test "the game waits while the window is too small" {
   expect player.state.day.visit != before and player.screen().contains("Granny")
 }
 
+test "the game's keys do nothing while the window is too small" {
+  var player = at_the_stall()
+  player.session.resize((79, 24))
+  _ = player.screen()
+  before = player.state.day.visit
+  player.press(each("w", "f", " ", "c", "n", "p", "\r"))
+  expect player.state.day.visit == before and player.state.screen is :playing
+  player.session.resize((80, 24))
+  _ = player.screen()
+  player.press("f")
+  expect player.state.day.visit.paddle.is_flipped
+}
+
 test "the title card comes first, and Enter opens the stall" {
   var player = Player.new()
   expect player.screen().contains("ALMOST YOUR ICE CREAM")
@@ -193,7 +206,7 @@ test "a whole day of random keys can be played and drawn" (seed: u32) {
 }
 
 test "Q quits at any size" {
-  var player = Player.new(each((80, 24), (1, 1)))
+  var player = Player.new(each((80, 24), (1, 1), (0, 0)))
   player.press(each("q", "Q"))
   expect player.session.has_quit()
 }

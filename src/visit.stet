@@ -86,7 +86,7 @@ pub fn Visit.play(edit self, move: Move) {
 
   if @ending is not none { return }
   match move {
-    :offer => @paddle.offer()
+    :offer => if @is_held() { @paddle.give_in() } else { @paddle.offer() }
     :twist => if @twist == 0 {
       @paddle.withdraw_offer()
       @twist = twist_ticks

@@ -64,6 +64,16 @@ test "a paddle that's held can't be swung away, but can still be given up" {
   expect visit.ending == :served
 }
 
+test "Enter in the same tick as a twist doesn't turn or move a paddle that's held" {
+  var visit = visit_with(:granny, 2)
+  for move in [Move.flip, :swing(:back), :swing(:down)] { visit.play(move) }
+  wait_until(edit visit, now => now.is_held())
+  for move in each([Move.offer, :twist], [Move.twist, :offer]) { visit.play(move) }
+  visit.tick()
+  expect visit.mood.tricks == [:dunce_cap]
+  expect visit.paddle.is_drawn_back() and visit.paddle.station().y == 22
+}
+
 test "a customer who's kept out of reach storms off with nothing" {
   var visit = visit_with(:child, 2)
   visit.play(:swing(:back))
