@@ -30,6 +30,18 @@ pub fn recognize(touch: Touch) -> Trick {
   claim (result is :empty_cone | :scoop_thief | :dunce_cap) == (touch is :cone(_, _))
   claim (result is :take_back) == (touch is :cone_taken)
 
+  claim if touch is :cone(is_flipped, was_last) {
+    (result is :dunce_cap) == is_flipped
+      and (result is :scoop_thief) == (was_last and not is_flipped)
+  }
+
+  // A miss is named as a dodge that fits it, and none that fits outranks that one.
+  claim if touch is :air(expected, actual) {
+    fits(result, expected, actual) and every other: Trick {
+      if fits(other, expected, actual) { rank(other) >= rank(result) }
+    }
+  }
+
   match touch {
     :air(expected, actual) => recognize_dodge(expected, actual)
     :napkin => :just_a_napkin
@@ -37,6 +49,32 @@ pub fn recognize(touch: Touch) -> Trick {
     :cone(false, true) => :scoop_thief
     :cone(false, false) => :empty_cone
     :cone_taken => :take_back
+  }
+}
+
+// Whether a trick describes a miss. Several may.
+spec fn fits(trick: Trick, expected: Sight, actual: Sight) -> Bool {
+  right = actual.grip.x - expected.grip.x
+  down = actual.grip.y - expected.grip.y
+  match trick {
+    :false_promise => expected.is_offered
+    :ding_dong =>
+      -2 <= actual.tip.x - paddle.bell.x <= 2 and -2 <= actual.tip.y - paddle.bell.y <= 2
+    :somersault => actual.is_flipped != expected.is_flipped
+    :sky_high => down < 0 and down <= right <= -down
+    :limbo => -down <= right <= down
+    :reel_in => right < down < -right
+    :nose_tickler => -right < down < right
+    :empty_cone | :just_a_napkin | :scoop_thief | :dunce_cap | :take_back => false
+  }
+}
+
+spec fn rank(trick: Trick) -> Int {
+  match trick {
+    :false_promise => 1
+    :ding_dong => 2
+    :somersault => 3
+    else => 4
   }
 }
 

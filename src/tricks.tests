@@ -22,6 +22,16 @@ test "a diagonal dodge goes by its longer side, and a tie by its height" {
   expect dodge_to(cone_at(40, 10)) == :sky_high
 }
 
+test "a miss that fits several tricks is a False promise, then a Ding dong, then a Somersault" {
+  offered = Sight { ..cone_at(55, 16), is_offered: true }
+  flipped_at_bell = Sight { ..cone_at(27, 10), is_flipped: true }
+  flipped_on_high = Sight { ..cone_at(46, 10), is_flipped: true }
+  expect recognize(:air(offered, each(flipped_at_bell, flipped_on_high, cone_at(27, 10))))
+    == :false_promise
+  expect dodge_to(flipped_at_bell) == :ding_dong
+  expect dodge_to(flipped_on_high) == :somersault
+}
+
 test "a promise is only false if the customer had seen it" {
   offered = Sight { ..cone_at(55, 16), is_offered: true }
   expect recognize(:air(offered, cone_at(55, 10))) == :false_promise
