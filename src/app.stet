@@ -18,6 +18,10 @@ pub type App {
   pub readonly best: Int? = none,
   rng: random.Rng,
 }
+  // The best is never forgotten or lowered.
+  claim every method {
+    if old @best is some(before) { @best is some(now) and now >= before }
+  }
 
 pub fn App.new(seed: Int) -> App { App { day: Day.new(seed), rng: random.new(seed) } }
 
@@ -26,6 +30,13 @@ pub fn App.tick(edit self) {
 }
 
 pub fn App.obey(edit self, command: Command) {
+  // A day's tips are weighed against the best as the next day begins, and at no other time.
+  claim if old @screen is :playing and (old @day).phase is :closed and command is :proceed {
+    @best == max(old @best else 0, (old @day).tips()) and @day.receipts.is_empty()
+  } else {
+    @best == old @best and @day.receipts == (old @day).receipts
+  }
+
   if @screen is not :playing {
     if command is :proceed or (command is :pause and @screen is :paused) { @screen = :playing }
     return
@@ -48,14 +59,4 @@ fn App.proceed(edit self) {
       @day = Day.new(@rng.below(Int.max_value()))
     }
   }
-}
-
-test "a new day keeps the best score" {
-  var app = App.new(1)
-  while app.best is none {
-    app.obey(:proceed)
-    app.tick()
-  }
-
-  expect app.best == 41 and app.day.tips() == 0 and app.day.visit.customer == :granny
 }
