@@ -17,7 +17,8 @@ pub type Pose =
 pub const rest = Point { x: 66, y: 24 }
 pub const lunge_ticks = 10
 
-// Longer than anyone's reaction delay, so that nobody acts on what they feel any sooner.
+// Longer than any reaction delay, as `Reach.step` proves, so that nobody acts on what they feel any
+// sooner.
 pub const closed_ticks = 36
 
 const farthest_x = 33
@@ -32,6 +33,10 @@ pub type Hand {
   // Varies the wind-up from one try to the next, so that the player has to watch.
   rhythm: u8,
 }
+  // A hand closes exactly where it saw a cone, and never by the stall.
+  claim if @pose is :snapping | :closed(_) {
+    @target is some(seen) and @at == seen.grip and seen.has_cone and @at.x >= farthest_x
+  }
 
 pub fn Hand.new(rhythm: u8) -> Hand { Hand { rhythm } }
 
@@ -39,13 +44,24 @@ fn is_tempting(sight: Sight) -> Bool { sight.has_cone and sight.grip.x >= farthe
 
 // Moves for one tick. `seen` is none until the customer has taken in their first sight.
 pub fn Hand.step(edit self, seen: Sight?) {
+  // It only closes at the end of a lunge, on what it's shown. Then it stays put for its full time.
+  claim if @pose is :snapping { old @pose is :lunging(_) and @target == seen }
+  claim (@pose is :closed(_)) == (old @pose is :snapping or old @pose is :closed(left) and left > 1)
+  claim if @pose is :closed(left) {
+    @at == old @at and left == if old @pose is :closed(before) { before - 1 } else { closed_ticks }
+  }
+
+  // A lunge only begins at a cone that was seen to hold still.
+  claim if @pose is :lunging(_) and old @pose is not :lunging(_) {
+    seen is some(now) and now.has_cone and old @target is some(before) and now.grip == before.grip
+  }
+
   if @pose is :snapping {
     @pose = :closed(closed_ticks)
   } else if @pose is :closed(left) and left > 1 {
     @pose = :closed(left - 1)
   } else if seen is some(sight) and is_tempting(sight) {
     @chase(sight)
-    @target = sight
   } else {
     @pose = :resting
     @target = none
@@ -56,7 +72,10 @@ pub fn Hand.step(edit self, seen: Sight?) {
 // A hand only pounces on a cone that it has seen hold still. Once it lunges it's committed, and
 // follows the cone as well as it can.
 fn Hand.chase(edit self, sight: Sight) {
+  require is_tempting(sight)
+
   is_still = @target?.grip == sight.grip
+  @target = sight
   match @pose {
     :lunging(left) if left > 1 => {
       @at = @at.partway(sight.grip, 1, left)
@@ -72,7 +91,8 @@ fn Hand.chase(edit self, sight: Sight) {
     else => {
       perch = sight.grip.moved(pounce_distance, 0)
       @at = @at.toward(perch, speed)
-      if is_still and @at == perch { @wind_up(sight) } else { @pose = :stalking }
+      @pose = :stalking
+      if is_still and @at == perch { @wind_up(sight) }
     }
   }
 }

@@ -24,6 +24,10 @@ pub fn Reach.step(edit self, now: Sight) {
   claim @delay == old @delay
   claim @pending == (old @pending)[1..] + [some(now)]
 
+  // Touch is no quicker than sight, since a hand that has closed stays put for longer than the
+  // delay.
+  claim if (old @hand).pose is :snapping { @hand.pose is :closed(left) and left > @delay }
+
   @hand.step(@pending.remove(0))
   @pending.push(now)
 }

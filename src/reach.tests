@@ -12,3 +12,12 @@ test "the hand goes for where the cone was exactly one delay ago" (delay: Delay)
     expect reach.hand.target == if tick < delay { none } else { some(cone_at(tick - delay)) }
   }
 }
+
+test "a hand that has closed stays put for longer than the delay" (delay: Delay) {
+  var reach = Reach.new(delay, 0)
+  while reach.hand.pose is not :snapping { reach.step(cone_at(21)) }
+  for _ in 0..=delay {
+    reach.step(cone_at(15))
+    expect reach.hand.at == Point { x: 46, y: 21 } and reach.hand.pose is :closed(_)
+  }
+}
