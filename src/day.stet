@@ -24,6 +24,9 @@ pub type Day {
   pub readonly receipts: List<Receipt> = [],
   rng: random.Rng,
 }
+  claim @visit.is_sound()
+  claim (@visit.ending is none) == (@phase is :greeting(_) | :teasing)
+
   // Nobody tips twice, or without their ice cream.
   claim @receipts.size
     == Int(@visit.customer) + if @phase is :greeting(_) | :teasing { 0 } else { 1 }
@@ -38,7 +41,9 @@ pub fn Day.new(seed: Int) -> Day {
 
 // The scoop starts in two cones, unless that would leave a later customer without one.
 fn welcome(customer: Customer, take cones: Cones, edit rng: random.Rng) -> Visit {
-  claim result.customer == customer
+  proved require cones.in_hand == 0
+
+  claim result.is_sound() and result.customer == customer
 
   if cones.can_nest() { cones.nest() }
   if cones.can_nest() and cones.in_stack > customers_after(customer) { cones.nest() }

@@ -1,7 +1,9 @@
 // One customer's time at the stall, where the paddle and the hand meet.
+part visit_terms
+
 import ./cones { Cones, max_nested }
 import ./customers { Customer, Purse }
-import ./hand { Hand, Sight }
+import ./hand { Hand, Sight, closed_ticks }
 import ./mood { Mood }
 import ./paddle { Direction, Paddle, supplies }
 import ./reach { Reach }
@@ -42,7 +44,9 @@ pub type Visit {
 }
 
 pub fn Visit.new(customer: Customer, favorite: Trick, rhythm: u8, take cones: Cones) -> Visit {
-  claim result.reach.delay == customer.delay and result.cones == old cones
+  proved require cones.in_hand == 0
+
+  claim result.is_sound() and result.customer == customer and result.cones == old cones
 
   Visit {
     customer,
@@ -80,9 +84,24 @@ pub fn Visit.tip(self) -> Purse {
 }
 
 pub fn Visit.play(edit self, move: Move) {
+  claim if (old self).is_sound() { @is_sound() }
+
   // No key scores by itself, moves the hand or a cone, or changes a tip.
   claim @mood == old @mood and @reach == old @reach and @cones == old @cones
   claim @ending == old @ending and @customer == old @customer
+
+  // Only Space twists, only Enter offers, and no key gets the paddle out of a hand.
+  claim @twist
+    == if move is :twist and old @twist == 0 and @ending is none { 5 } else { old @twist }
+  claim if move is :offer and @ending is none { @paddle.is_offered }
+  claim if @paddle.is_offered { move is :offer or (old @paddle).is_offered }
+  claim @tug == old @tug and @paddle.grip() == (old @paddle).grip()
+  claim if @is_held() {
+    @paddle.station() == (old @paddle).station()
+      and @paddle.is_flipped == (old @paddle).is_flipped
+      and @napkin == old @napkin
+      and @cones_wanted == old @cones_wanted
+  }
 
   if @ending is not none { return }
   match move {
@@ -106,18 +125,25 @@ pub fn Visit.play(edit self, move: Move) {
 }
 
 pub fn Visit.tick(edit self) {
+  proved require @is_sound()
+
+  claim @is_sound()
+
   // The hand gets one step, which acts on the oldest sight and not on the paddle as it is now.
   claim if old @ending is none {
     @reach.hand == hand_after((old @reach).hand, (old @reach).pending[0])
       and @reach.pending[..@reach.delay - 1] == (old @reach).pending[1..]
-      and @reach.delay == (old @reach).delay
+      and @reach.pending.last() is some(some(newest))
+      and is_picture_of(newest, old self, self)
   }
 
-  // **A trick is something that happened to the hand.**
-  claim @mood.tricks == (old @mood).tricks
-    or @mood.tricks.last() is some(trick)
-      and @mood.tricks == (old @mood).tricks + [trick]
-      and has_just_happened(trick, old self, self)
+  // **A trick is something that happened to the hand.** Each miss, twisted catch and take-back
+  // scores once, and nothing else does.
+  claim match felt(old self, self) {
+    some(touch) => @mood.tricks == (old @mood).tricks + [recognize(touch)]
+      and shows_outcome(touch, old self, self)
+    none => @mood.tricks == (old @mood).tricks
+  }
 
   // Only a trick adds delight, and a tip is final.
   claim if @mood.tricks == (old @mood).tricks { @mood.delight <= (old @mood).delight }
@@ -138,24 +164,6 @@ pub fn Visit.tick(edit self) {
     @react(recognize(felt))
   } else if @due_ending() is some(ending) {
     @end(ending)
-  }
-}
-
-// Only for the claim on `tick`, which can't call a method that edits.
-fn hand_after(take before: Hand, seen: Sight?) -> Hand {
-  before.step(seen)
-  before
-}
-
-spec fn has_just_happened(trick: Trick, before: Visit, after: Visit) -> Bool {
-  is_closing = after.reach.hand.pose is :snapping
-  is_on_grip = after.reach.hand.at.distance_to(after.paddle.grip()) <= 2
-  had_caught = before.is_held() or (is_closing and is_on_grip)
-  match trick {
-    :just_a_napkin => had_caught and after.is_napkin_in_hand and after.napkin is :absent
-    :empty_cone | :scoop_thief | :dunce_cap => had_caught and after.cones.in_hand > 0
-    :take_back => after.cones.in_hand < before.cones.in_hand and after.cones.on_paddle > 0
-    else => is_closing and (after.cones.on_paddle == 0 or not is_on_grip)
   }
 }
 

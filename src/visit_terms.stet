@@ -1,0 +1,97 @@
+// The terms that the claims in visit.stet are written in. None of this runs in the game.
+//
+// `before` and `after` are the visit at the two ends of a tick. These terms look only at those two,
+// and write their numbers out, so that a slip in the code isn't repeated in the claims.
+part of visit
+
+// What holds between ticks. It can't be a claim on the type, since a tick breaks it partway
+// through.
+pub spec fn Visit.is_sound(self) -> Bool {
+  is_holding = @cones.in_hand > 0 or @is_napkin_in_hand
+  @reach.delay == @customer.delay
+    and @cones.in_hand <= 1
+    and (not is_holding or ticks_closed(@reach.hand) > 0)
+    and (@napkin is not :wrapped or @cones.on_paddle > 0)
+    and (@ending is none or (@cones.on_paddle == 0 and not is_holding))
+    and if @tug is some(left) {
+      0 < left <= @reach.delay
+        and left < ticks_closed(@reach.hand)
+        and @cones.on_paddle > 0
+        and is_on_grip(self)
+        and not is_holding
+    }
+}
+
+// The ticks until the hand opens.
+spec fn ticks_closed(hand: Hand) -> Int {
+  match hand.pose {
+    :snapping => closed_ticks + 1
+    :closed(left) => left
+    else => 0
+  }
+}
+
+spec fn is_on_grip(visit: Visit) -> Bool {
+  (at, grip) = (visit.reach.hand.at, visit.paddle.grip())
+  -2 <= at.x - grip.x <= 2 and -2 <= at.y - grip.y <= 2
+}
+
+// The sight shows the paddle where it has got to on this tick, and doesn't show an offer that the
+// player hasn't made.
+spec fn is_picture_of(sight: Sight, before: Visit, after: Visit) -> Bool {
+  sight.tip == after.paddle.tip
+    and sight.grip == after.paddle.grip()
+    and sight.is_flipped == before.paddle.is_flipped
+    and sight.is_offered == (before.paddle.is_offered and sight.tip == before.paddle.station())
+}
+
+// The hand has the cones on this tick, whether it has just caught them or already had.
+spec fn has_hold(before: Visit, after: Visit) -> Bool {
+  before.tug is not none
+    or (after.reach.hand.pose is :snapping and before.cones.on_paddle > 0 and is_on_grip(after))
+}
+
+// What happened to the hand on this tick, going by where it and the paddle are.
+spec fn felt(before: Visit, after: Visit) -> Touch? {
+  if before.ending is not none { return none }
+  if has_hold(before, after) {
+    if before.twist == 0 { return none }
+    if before.napkin is :wrapped { return :napkin }
+    return :cone(before.paddle.is_flipped, before.cones.on_paddle == 1)
+  }
+
+  hand = after.reach.hand
+  if hand.pose is :snapping
+      and hand.target is some(seen)
+      and after.reach.pending.last() is some(some(now)) {
+    return :air(seen, now)
+  }
+
+  is_still_in_hand = before.cones.in_hand > 0 and hand.pose is :closed(_)
+  if is_still_in_hand and before.cones.on_paddle < 3 and is_on_grip(after) {
+    :cone_taken
+  } else {
+    none
+  }
+}
+
+// The hand is left with just what the trick says, and the paddle is free.
+spec fn shows_outcome(touch: Touch, before: Visit, after: Visit) -> Bool {
+  (was, now) = (before.cones, after.cones)
+  after.tug is none and match touch {
+    :air(_, _) => now.in_hand == 0 and not after.is_napkin_in_hand
+    :napkin => after.is_napkin_in_hand
+      and after.napkin is :absent
+      and now.on_paddle == was.on_paddle
+      and now.in_hand == 0
+    :cone(_, _) => now.in_hand == 1 and now.on_paddle == was.on_paddle - 1
+    // A twist that runs out on the same tick may drop the cone again.
+    :cone_taken => now.in_hand == 0 and (now.on_paddle == was.on_paddle + 1 or before.twist == 1)
+  }
+}
+
+// A claim can't call a method that edits.
+fn hand_after(take before: Hand, seen: Sight?) -> Hand {
+  before.step(seen)
+  before
+}
