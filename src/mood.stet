@@ -29,14 +29,17 @@ pub fn Mood.is_annoyed(self) -> Bool { @patience < 0 }
 
 pub fn Mood.has_had_enough(self) -> Bool { @patience <= -last_chance and @delight == 0 }
 
-pub fn Mood.enjoy(edit self, trick: Trick) {
-  // **Fresh tricks build delight, and repeats wear it down,** until it's full or gone.
-  claim if (old @tricks).has(trick) {
-    @delight < old @delight or @delight == 0
+// **Fresh tricks build delight, and repeats wear it down,** until it's full or gone.
+pub spec fn is_moved_by(trick: Trick, before: Mood, after: Mood) -> Bool {
+  if before.tricks.has(trick) {
+    after.delight < before.delight or after.delight == 0
   } else {
-    @delight > old @delight or @delight == max_delight
+    after.delight > before.delight or after.delight == max_delight
   }
+}
 
+pub fn Mood.enjoy(edit self, trick: Trick) {
+  claim is_moved_by(trick, old self, self)
   claim @tricks == old @tricks + [trick] and @patience == old @patience
 
   repeats = @tricks.count(earlier => earlier == trick)
@@ -62,6 +65,9 @@ pub fn Mood.tip(self, purse: Purse, is_snatched: Bool) -> Purse {
   claim result <= purse
   claim if @delight == max_delight and not is_snatched { result == purse }
   claim if @delight == 0 { result == 0 }
+
+  // Each point of delight is one percent of the purse, or half of that, rounded down.
+  claim result == purse * @delight / if is_snatched { 200 } else { 100 }
 
   earned = purse * @delight / max_delight
   if is_snatched { earned / 2 } else { earned }

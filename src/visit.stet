@@ -4,7 +4,7 @@ part visit_terms
 import ./cones { Cones, max_nested }
 import ./customers { Customer, Purse }
 import ./hand { Hand, Sight, closed_ticks }
-import ./mood { Mood }
+import ./mood { Mood, is_moved_by }
 import ./paddle { Direction, Paddle, supplies }
 import ./reach { Reach }
 import ./tricks { Touch, Trick, recognize }
@@ -47,6 +47,7 @@ pub fn Visit.new(customer: Customer, favorite: Trick, rhythm: u8, take cones: Co
   proved require cones.in_hand == 0
 
   claim result.is_sound() and result.customer == customer and result.cones == old cones
+  claim result.mood.tricks.is_empty() and result.mood.patience == customer.patience
 
   Visit {
     customer,
@@ -145,8 +146,21 @@ pub fn Visit.tick(edit self) {
     none => @mood.tricks == (old @mood).tricks
   }
 
-  // Only a trick adds delight, and a tip is final.
-  claim if @mood.tricks == (old @mood).tricks { @mood.delight <= (old @mood).delight }
+  // **Fresh tricks build delight, and repeats wear it down.** Without one, delight holds while
+  // there's patience left, and never rises.
+  claim match felt(old self, self) {
+    some(touch) => is_moved_by(recognize(touch), old @mood, @mood)
+    none => @mood.delight == (old @mood).delight
+      or (@mood.patience < 0 and @mood.delight == (old @mood).delight - 1)
+  }
+
+  // The mood changes by one tick of waiting and that trick, and by nothing else.
+  claim if old @ending is none {
+    @mood == mood_after(old @mood, felt(old self, self))
+      and @mood.patience == (old @mood).patience - 1
+  }
+
+  // A tip is final.
   claim if old @ending is not none { @ending == old @ending and @mood == old @mood }
   claim @customer == old @customer
 

@@ -90,8 +90,14 @@ spec fn shows_outcome(touch: Touch, before: Visit, after: Visit) -> Bool {
   }
 }
 
-// A claim can't call a method that edits.
+// These stand in for methods that edit, which a claim can't call.
 fn hand_after(take before: Hand, seen: Sight?) -> Hand {
   before.step(seen)
+  before
+}
+
+fn mood_after(take before: Mood, touch: Touch?) -> Mood {
+  before.wait()
+  if touch is some(felt) { before.enjoy(recognize(felt)) }
   before
 }
