@@ -26,7 +26,17 @@ pub type App {
 pub fn App.new(seed: Int) -> App { App { day: Day.new(seed), rng: random.new(seed) } }
 
 pub fn App.tick(edit self) {
+  // The day gets one tick, and stands still behind the title or a pause.
+  claim identical(@day, if @screen is :playing { day_after_tick(old @day) } else { old @day })
+  claim @screen == old @screen and @best == old @best
+
   if @screen is :playing { @day.tick() }
+}
+
+// Only for the claim on `tick`, which can't call a method that edits.
+fn day_after_tick(take day: Day) -> Day {
+  day.tick()
+  day
 }
 
 pub fn App.obey(edit self, command: Command) {
@@ -35,6 +45,18 @@ pub fn App.obey(edit self, command: Command) {
     @best == max(old @best else 0, (old @day).tips()) and @day.receipts.is_empty()
   } else {
     @best == old @best and @day.receipts == (old @day).receipts
+  }
+
+  // Short of beginning another day, no key scores, or moves the hand or a cone.
+  claim if (old @day).phase is not :closed {
+    (before, after) = ((old @day).visit, @day.visit)
+    after.mood == before.mood and after.reach == before.reach and after.cones == before.cones
+  }
+
+  // Enter always gets the game going.
+  claim if command is :proceed { @screen is :playing }
+  claim if command is :proceed and old @screen is :playing and (old @day).phase is :greeting(_) {
+    @day.phase is :teasing
   }
 
   if @screen is not :playing {

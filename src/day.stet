@@ -33,6 +33,19 @@ pub type Day {
   claim every i, receipt in @receipts { Int(receipt.customer) == i }
   claim every receipt in @receipts { receipt.tip == 0 or receipt.ending is :served | :snatched }
 
+  // The receipt of a visit that has ended is true to it, and no receipt is ever rewritten.
+  claim if @visit.ending is some(ending) {
+    @receipts.last() is some(receipt) and receipt.ending == ending and receipt.tip == @visit.tip()
+  }
+
+  claim every method { (old @receipts).is_prefix_of(@receipts) }
+
+  // Nobody is called up without a cone, or turned away while there's one left.
+  claim if @phase is :greeting(_) { @visit.cones.on_paddle > 0 }
+  claim if @phase is :closed {
+    @receipts.size == Customer.all.size or @visit.cones.in_stack == 0
+  }
+
 pub fn Day.new(seed: Int) -> Day {
   var rng = random.new(seed)
   visit = welcome(Customer.all[0], Cones.new(), edit rng)
@@ -63,9 +76,16 @@ pub fn Day.play(edit self, move: Move) {
 }
 
 pub fn Day.tick(edit self) {
-  // The receipt is written as the visit ends, for the tip as of that moment.
-  claim if old @phase is :teasing and @visit.ending is not none {
-    @receipts.last() is some(receipt) and receipt.tip == @visit.tip()
+  // A visit gets one tick while it lasts, and none before it begins, so its claims are the day's
+  // too.
+  claim if old @phase is :teasing { @visit == visit_after_tick(old self) }
+  claim if old @phase is :greeting(_) { @visit == old @visit and @phase is :greeting(_) }
+
+  // Each customer starts afresh.
+  claim if @visit.customer != (old @visit).customer {
+    @phase is :greeting(_)
+      and @visit.mood.tricks.is_empty()
+      and @visit.mood.patience == @visit.customer.patience
   }
 
   match @phase {
@@ -84,6 +104,13 @@ pub fn Day.tick(edit self) {
     :farewell(_) => @call_next()
     :closed => {}
   }
+}
+
+// Only for the claim on `tick`, which can't call a method that edits.
+fn visit_after_tick(day: Day) -> Visit {
+  var visit = day.visit
+  visit.tick()
+  visit
 }
 
 fn receipt_for(visit: Visit, ending: Ending) -> Receipt {

@@ -160,7 +160,9 @@ pub fn Visit.tick(edit self) {
       and @mood.patience == (old @mood).patience - 1
   }
 
-  // A tip is final.
+  // A visit ends just when it's due to, and a tip is final.
+  claim if old @ending is none { @ending == ending_for(old self, self) }
+  claim @tug == if @ending is none { tug_for(old self, self) } else { none }
   claim if old @ending is not none { @ending == old @ending and @mood == old @mood }
   claim @customer == old @customer
 

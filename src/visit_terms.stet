@@ -90,6 +90,24 @@ spec fn shows_outcome(touch: Touch, before: Visit, after: Visit) -> Bool {
   }
 }
 
+// The ticks that the player has left to get out of a catch.
+spec fn tug_for(before: Visit, after: Visit) -> Int? {
+  if not has_hold(before, after) or before.twist > 0 { return none }
+  if before.tug is some(left) { left - 1 } else { before.customer.delay }
+}
+
+// How the visit ends on this tick, if it does. Nobody leaves in the middle of a trick.
+spec fn ending_for(before: Visit, after: Visit) -> Ending? {
+  if felt(before, after) is not none { return none }
+  if has_hold(before, after) {
+    if before.paddle.is_offered { return :served }
+    return if before.tug == 1 { :snatched } else { none }
+  }
+
+  if after.mood.delight == 0 and after.mood.patience <= -75 { return :stormed_off }
+  if after.cones.served + after.cones.on_ground.size == 20 { :out_of_cones } else { none }
+}
+
 // These stand in for methods that edit, which a claim can't call.
 fn hand_after(take before: Hand, seen: Sight?) -> Hand {
   before.step(seen)
