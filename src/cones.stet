@@ -19,6 +19,12 @@ pub type Cones {
   // **No cone appears or vanishes.**
   claim @in_stack + @on_paddle + @in_hand + @served + @on_ground.size == cones_per_day
   claim @on_paddle <= max_nested
+  claim every method { @follows(old self) }
+
+// A cone that has been served or dropped never comes back.
+pub spec fn Cones.follows(self, earlier: Cones) -> Bool {
+  @served >= earlier.served and @on_ground.size >= earlier.on_ground.size
+}
 
 pub fn Cones.new() -> Cones { Cones {} }
 

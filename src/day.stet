@@ -40,6 +40,9 @@ pub type Day {
 
   claim every method { (old @receipts).is_prefix_of(@receipts) }
 
+  // The same twenty cones last all day.
+  claim every method { @visit.cones.follows((old @visit).cones) }
+
   // Nobody is called up without a cone, or turned away while there's one left.
   claim if @phase is :greeting(_) { @visit.cones.on_paddle > 0 }
   claim if @phase is :closed {
@@ -57,6 +60,8 @@ fn welcome(customer: Customer, take cones: Cones, edit rng: random.Rng) -> Visit
   proved require cones.in_hand == 0
 
   claim result.is_sound() and result.customer == customer
+  claim result.cones.served == (old cones).served
+    and result.cones.on_ground == (old cones).on_ground
 
   if cones.can_nest() { cones.nest() }
   if cones.can_nest() and cones.in_stack > customers_after(customer) { cones.nest() }

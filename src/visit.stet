@@ -160,6 +160,14 @@ pub fn Visit.tick(edit self) {
       and @mood.patience == (old @mood).patience - 1
   }
 
+  // **Each cone goes where the play sends it.**
+  claim has_moved_cones_fairly(old self, self)
+  claim if old @ending is none { twists_fairly(old self, self) }
+
+  // Whatever the rules above say, nobody who tips goes without a cone, and none comes back.
+  claim if old @ending is none and @has_scoop() { @cones.served > (old @cones).served }
+  claim @cones.follows(old @cones)
+
   // A visit ends just when it's due to, and a tip is final.
   claim if old @ending is none { @ending == ending_for(old self, self) }
   claim @tug == if @ending is none { tug_for(old self, self) } else { none }

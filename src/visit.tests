@@ -137,6 +137,19 @@ test "a twist with no hand there drops a spare cone, but never the last" {
   expect visit.mood.tricks.is_empty()
 }
 
+test "a twist with no hand there drops the napkin, and no cone from under it" {
+  nested = each(1, 2, 3)
+  var visit = visit_with(:granny, nested)
+  visit.play(:fetch_napkin)
+  wait_until(edit visit, now => now.napkin is :wrapped)
+  visit.play(:twist)
+  wait(edit visit, 4)
+  expect visit.napkin is :wrapped
+  visit.tick()
+  expect visit.napkin is :absent and not visit.is_napkin_in_hand
+  expect visit.cones.on_paddle == nested and visit.cones.on_ground.is_empty()
+}
+
 test "a bare scoop can't be served until it has a cone" {
   var visit = visit_with(:granny, 1)
   twist_free(edit visit)

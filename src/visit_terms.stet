@@ -90,6 +90,51 @@ spec fn shows_outcome(touch: Touch, before: Visit, after: Visit) -> Bool {
   }
 }
 
+// Says how many cones each place has after the tick. The paddle has the rest of the twenty.
+spec fn has_moved_cones_fairly(before: Visit, after: Visit) -> Bool {
+  (was, now) = (before.cones, after.cones)
+  touch = felt(before, after)
+  is_over = after.ending is not none
+  is_at_supplies = before.ending is none and after.paddle.tip == supplies
+
+  fetched =
+    one_if(is_at_supplies and before.cones_wanted > 0 and was.in_stack > 0 and was.on_paddle < 3)
+  peeled = one_if(touch is some(:cone(_, _)))
+  taken_back = one_if(touch is some(:cone_taken))
+  let_go = if is_over or after.reach.hand.pose is not :closed(_) { was.in_hand } else { 0 }
+  nested = was.on_paddle + fetched + taken_back
+
+  // A napkin comes off before any cone, and the last cone only comes off in a hand.
+  is_wrapped = before.napkin is :wrapped
+    or (before.napkin is :wanted and is_at_supplies and before.cones_wanted == 0)
+  twisted_off = one_if(is_idle_twist(before, after) and not is_wrapped and nested > 1)
+
+  handed_over = if after.ending is some(:served | :snatched) { nested } else { 0 }
+  put_back = if after.ending is some(:stormed_off) { nested - twisted_off } else { 0 }
+  now.in_stack == was.in_stack - fetched + put_back
+    and now.in_hand == was.in_hand + peeled - taken_back - let_go
+    and now.served == was.served + handed_over
+    and now.on_ground.size == was.on_ground.size + let_go + twisted_off
+}
+
+spec fn one_if(is_so: Bool) -> Int {
+  if is_so { 1 } else { 0 }
+}
+
+// A twist runs out on this tick, and no hand has taken hold.
+spec fn is_idle_twist(before: Visit, after: Visit) -> Bool {
+  before.ending is none and before.twist == 1 and not has_hold(before, after)
+}
+
+// A twist runs down a tick at a time unless a catch uses it up. Either way it takes the napkin off.
+spec fn twists_fairly(before: Visit, after: Visit) -> Bool {
+  is_used = before.twist > 0 and has_hold(before, after)
+  after.twist == if is_used { 0 } else { max(before.twist - 1, 0) }
+    and if before.napkin is :wrapped and after.ending is none {
+      (after.napkin is :absent) == (is_used or is_idle_twist(before, after))
+    }
+}
+
 // The ticks that the player has left to get out of a catch.
 spec fn tug_for(before: Visit, after: Visit) -> Int? {
   if not has_hold(before, after) or before.twist > 0 { return none }
