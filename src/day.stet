@@ -3,7 +3,7 @@ import random
 import ./cones { Cones }
 import ./customers { Customer, Purse }
 import ./tricks { Trick }
-import ./visit { Ending, Move, Visit }
+import ./visit { Ending, Move, Visit, longest_visit }
 
 pub const arrival_ticks = 20
 pub const farewell_ticks = 75
@@ -24,7 +24,7 @@ pub type Day {
   pub readonly receipts: List<Receipt> = [],
   rng: random.Rng,
 }
-  claim @visit.is_sound()
+  claim @visit.is_sound() and @visit.ticks_left() <= longest_visit
   claim (@visit.ending is none) == (@phase is :greeting(_) | :teasing)
 
   // Nobody tips twice, or without their ice cream.
@@ -59,7 +59,7 @@ pub fn Day.new(seed: Int) -> Day {
 fn welcome(customer: Customer, take cones: Cones, edit rng: random.Rng) -> Visit {
   proved require cones.in_hand == 0
 
-  claim result.is_sound() and result.customer == customer
+  claim result.is_sound() and result.ticks_left() <= longest_visit and result.customer == customer
   claim result.cones.served == (old cones).served
     and result.cones.on_ground == (old cones).on_ground
 
@@ -132,4 +132,44 @@ fn Day.call_next(edit self) {
   } else {
     @phase = :closed
   }
+}
+
+// **The game never gets stuck.** From any point after the teasing has begun, make any moves before
+// each tick. After two minutes, the next customer is there or the stall has closed.
+pub fn customer_leaves(start: Day, moves_by_tick: [List<Move>]) -> Bool {
+  require start.phase is not :greeting(_) and moves_by_tick.size == 3000
+
+  claim result
+
+  var day = start
+  for done, moves in moves_by_tick {
+    invariant has_moved_on(start, day)
+      or (is_same_visit(start, day) and ticks_left(day) <= 3000 - done)
+
+    spec before = day
+    for move in moves {
+      invariant day.phase == before.phase and day.visit.customer == before.visit.customer
+      invariant ticks_left(day) == ticks_left(before)
+
+      day.play(move)
+    }
+
+    day.tick()
+  }
+
+  has_moved_on(start, day)
+}
+
+fn has_moved_on(start: Day, day: Day) -> Bool {
+  day.phase is :closed
+    or Int(day.visit.customer) == Int(start.visit.customer) + 1 and day.phase is :greeting(_)
+}
+
+spec fn is_same_visit(start: Day, day: Day) -> Bool {
+  day.visit.customer == start.visit.customer and day.phase is :teasing | :farewell(_)
+}
+
+spec fn ticks_left(day: Day) -> Int {
+  walked = if day.phase is :farewell(ticks) { min(ticks, farewell_ticks) } else { 0 }
+  day.visit.ticks_left() + farewell_ticks + 1 - walked
 }

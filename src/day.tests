@@ -68,3 +68,14 @@ test "a good show beats serving at once, and beats dragging it out" (seed: u8) {
   expect good > 5 * play_day(seed, visit => showman(visit, 0)).tips()
   expect good > 5 * play_day(seed, visit => showman(visit, 14)).tips()
 }
+
+test "a customer who's dodged, or kept out of reach, has gone in two minutes" {
+  var day = Day.new(1)
+  day.begin_teasing()
+  move = each(Move.flip, Move.swing(:back), Move.twist, Move.fetch_napkin)
+  expect customer_leaves(day, List.filled_by(3000, tick => if tick % 40 == 0 {
+    [move]
+  } else {
+    List<Move>()
+  }))
+}

@@ -29,6 +29,28 @@ pub fn Mood.is_annoyed(self) -> Bool { @patience < 0 }
 
 pub fn Mood.has_had_enough(self) -> Bool { @patience <= -last_chance and @delight == 0 }
 
+// At most this many ticks of waiting pass before they've had enough.
+pub spec fn Mood.ticks_to_sour(self) -> Int {
+  since_last_point = max(-@patience, 0) % ticks_per_point
+  draining = if @delight == 0 { 0 } else { @delight * ticks_per_point - since_last_point }
+  max(@patience + last_chance, 0) + draining
+}
+
+pub spec fn Mood.fresh_tricks(self) -> Int { count_unseen(@tricks) }
+
+spec fn count_unseen(seen: [Trick]) -> Int { Trick.all.count(trick => not seen.has(trick)) }
+
+proof fn one_more_seen(seen: [Trick], trick: Trick) {
+  claim count_unseen(seen + [trick]) == count_unseen(seen) - Int(not seen.has(trick))
+
+  count_differs_at(
+    Trick.all,
+    Int(trick),
+    other => not seen.has(other),
+    other => not (seen + [trick]).has(other),
+  )
+}
+
 // **Fresh tricks build delight, and repeats wear it down,** until it's full or gone.
 pub spec fn is_moved_by(trick: Trick, before: Mood, after: Mood) -> Bool {
   if before.tricks.has(trick) {
@@ -42,10 +64,19 @@ pub fn Mood.enjoy(edit self, trick: Trick) {
   claim is_moved_by(trick, old self, self)
   claim @tricks == old @tricks + [trick] and @patience == old @patience
 
+  // Only a fresh trick buys time, and it uses one up.
+  claim if (old @tricks).has(trick) {
+    @fresh_tricks() == (old self).fresh_tricks() and @ticks_to_sour() <= (old self).ticks_to_sour()
+  } else {
+    @fresh_tricks() == (old self).fresh_tricks() - 1
+      and @ticks_to_sour() <= (old self).ticks_to_sour() + 100
+  }
+
   repeats = @tricks.count(earlier => earlier == trick)
   fresh_worth = if trick == @favorite { 2 * trick.worth } else { trick.worth }
   change = if repeats == 0 { fresh_worth } else { -cost_per_repeat * repeats }
   @delight = (@delight + change).clamp(0, max_delight)
+  proof one_more_seen(@tricks, trick)
   @tricks.push(trick)
 }
 
@@ -55,6 +86,7 @@ pub fn Mood.wait(edit self) {
   claim @delight <= old @delight
   claim if old @patience > 0 { @delight == old @delight }
   claim @patience == old @patience - 1 and @tricks == old @tricks
+  claim @ticks_to_sour() <= max((old self).ticks_to_sour() - 1, 0)
 
   @patience -= 1
   if @is_annoyed() and @patience % ticks_per_point == 0 { @delight = max(@delight - 1, 0) }

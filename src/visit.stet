@@ -15,6 +15,10 @@ const catch_radius = 2
 // A twist loosens the outer layer for this many ticks. If no hand has it by then, it falls off.
 const twist_ticks = 5
 
+// No visit can be dragged out for longer than this many ticks, which is under two minutes. It's
+// proved, and not enforced.
+pub const longest_visit = 2500
+
 pub type Move = swing(Direction) | flip | twist | fetch_cone | fetch_napkin | offer
 
 pub type Ending = served | snatched | stormed_off | out_of_cones
@@ -47,6 +51,7 @@ pub fn Visit.new(customer: Customer, favorite: Trick, rhythm: u8, take cones: Co
   proved require cones.in_hand == 0
 
   claim result.is_sound() and result.customer == customer and result.cones == old cones
+  claim result.ticks_left() <= longest_visit
   claim result.mood.tricks.is_empty() and result.mood.patience == customer.patience
 
   Visit {
@@ -171,6 +176,7 @@ pub fn Visit.tick(edit self) {
   // A visit ends just when it's due to, and a tip is final.
   claim if old @ending is none { @ending == ending_for(old self, self) }
   claim @tug == if @ending is none { tug_for(old self, self) } else { none }
+  claim if old @ending is none { @ticks_left() < (old self).ticks_left() }
   claim if old @ending is not none { @ending == old @ending and @mood == old @mood }
   claim @customer == old @customer
 

@@ -153,6 +153,26 @@ spec fn ending_for(before: Visit, after: Visit) -> Ending? {
   if after.cones.served + after.cones.on_ground.size == 20 { :out_of_cones } else { none }
 }
 
+// The visit can't last longer than this. The mood has to sour, which each fresh trick can put off
+// once, by the time that it buys and the longest reprieve. Then only the reprieve is left.
+pub spec fn Visit.ticks_left(self) -> Int {
+  if @ending is not none { return 0 }
+  souring = @mood.ticks_to_sour()
+  souring
+    + (100 + longest_reprieve) * @mood.fresh_tricks()
+    + if souring > 0 { longest_reprieve } else { reprieve(self) }
+}
+
+const longest_reprieve = 30
+
+// A customer who has had enough stays only for as long as something happens on every tick. At most
+// that's a catch, a tug, a twist and a take-back.
+spec fn reprieve(visit: Visit) -> Int {
+  if visit.tug is some(left) { return left + 2 }
+  if visit.cones.in_hand > 0 { return 2 }
+  if ticks_closed(visit.reach.hand) > 0 { 1 } else { longest_reprieve }
+}
+
 // These stand in for methods that edit, which a claim can't call.
 fn hand_after(take before: Hand, seen: Sight?) -> Hand {
   before.step(seen)
