@@ -26,6 +26,9 @@ pub type App {
 pub fn App.new(seed: Int) -> App { App { day: Day.new(seed), rng: random.new(seed) } }
 
 pub fn App.tick(edit self) {
+  claim never panics
+  claim terminates
+
   // The day gets one tick, and stands still behind the title or a pause.
   claim identical(@day, if @screen is :playing { day_after_tick(old @day) } else { old @day })
   claim @screen == old @screen and @best == old @best
@@ -40,6 +43,9 @@ fn day_after_tick(take day: Day) -> Day {
 }
 
 pub fn App.obey(edit self, command: Command) {
+  claim never panics
+  claim terminates
+
   // A day's tips are weighed against the best as the next day begins, and at no other time.
   claim if old @screen is :playing and (old @day).phase is :closed and command is :proceed {
     @best == max(old @best else 0, (old @day).tips()) and @day.receipts.is_empty()

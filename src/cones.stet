@@ -19,6 +19,9 @@ pub type Cones {
   // **No cone appears or vanishes.**
   claim @in_stack + @on_paddle + @in_hand + @served + @on_ground.size == cones_per_day
   claim @on_paddle <= max_nested
+
+  // A cone falls from the stage, and drifts by no more than it falls.
+  claim every at in @on_ground { 0 <= at.y < 36 and -at.y <= at.x < 80 + at.y }
   claim every method { @follows(old self) }
 
 // A cone that has been served or dropped never comes back.
@@ -55,14 +58,14 @@ pub fn Cones.take_back(edit self) {
 }
 
 pub fn Cones.drop_outer(edit self, from: Point) {
-  require @on_paddle > 0
+  require @on_paddle > 0 and from.is_on_stage()
 
   @on_paddle -= 1
   @on_ground.push(from)
 }
 
 pub fn Cones.drop_from_hand(edit self, from: Point) {
-  require @in_hand > 0
+  require @in_hand > 0 and from.is_on_stage()
 
   @in_hand -= 1
   @on_ground.push(from)

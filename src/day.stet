@@ -25,6 +25,7 @@ pub type Day {
   rng: random.Rng,
 }
   claim @visit.is_sound() and @visit.ticks_left() <= longest_visit
+  claim has_small_counters(@visit, @phase)
   claim (@visit.ending is none) == (@phase is :greeting(_) | :teasing)
 
   // Nobody tips twice, or without their ice cream.
@@ -144,12 +145,12 @@ pub fn customer_leaves(start: Day, moves_by_tick: [List<Move>]) -> Bool {
   var day = start
   for done, moves in moves_by_tick {
     invariant has_moved_on(start, day)
-      or (is_same_visit(start, day) and ticks_left(day) <= 3000 - done)
+      or (is_same_visit(start, day) and ticks_left(day.visit, day.phase) <= 3000 - done)
 
     spec before = day
     for move in moves {
       invariant day.phase == before.phase and day.visit.customer == before.visit.customer
-      invariant ticks_left(day) == ticks_left(before)
+      invariant ticks_left(day.visit, day.phase) == ticks_left(before.visit, before.phase)
 
       day.play(move)
     }
@@ -169,7 +170,17 @@ spec fn is_same_visit(start: Day, day: Day) -> Bool {
   day.visit.customer == start.visit.customer and day.phase is :teasing | :farewell(_)
 }
 
-spec fn ticks_left(day: Day) -> Int {
-  walked = if day.phase is :farewell(ticks) { min(ticks, farewell_ticks) } else { 0 }
-  day.visit.ticks_left() + farewell_ticks + 1 - walked
+// At most this many ticks are left of the visit and its farewell.
+spec fn ticks_left(visit: Visit, phase: Phase) -> Int {
+  match phase {
+    :greeting(_) | :teasing => visit.ticks_left() + farewell_ticks + 1
+    :farewell(ticks) => max(farewell_ticks - ticks, 0) + 1
+    :closed => 0
+  }
+}
+
+// Since a visit ends in time, nothing that counts its ticks can overflow.
+spec fn has_small_counters(visit: Visit, phase: Phase) -> Bool {
+  visit.ticks_left() - longest_visit <= visit.mood.patience <= visit.customer.patience
+    and if visit.reaction is some(last) { 0 <= last.age <= 3000 - ticks_left(visit, phase) }
 }

@@ -2,6 +2,8 @@
 
 pub data Point { x: Int, y: Int }
 
+pub fn Point.is_on_stage(self) -> Bool { 0 <= @x < 80 and 0 <= @y < 36 }
+
 pub fn Point.moved(self, right: Int, down: Int) -> Point { Point { x: @x + right, y: @y + down } }
 
 // The larger of the gaps across and down, which is how both the paddle and a hand move.

@@ -33,6 +33,7 @@ pub type Paddle {
   row: Row = 1,
   turn: Turn = 0,
 }
+  claim supplies.x <= @tip.x <= column_x[3] and row_y[0] <= @tip.y <= row_y[2]
 
 pub fn Paddle.new() -> Paddle { Paddle {} }
 
@@ -42,6 +43,13 @@ pub fn Paddle.is_drawn_back(self) -> Bool { @column == 0 }
 
 // Where a hand has to close to catch the cones.
 pub fn Paddle.grip(self) -> Point {
+  claim never panics
+
+  // The cones hang below the scoop, and go round the back of it as it flips.
+  claim result.x <= @tip.x and 4 <= result.distance_to(@tip) <= 5
+  claim (result == @tip.moved(0, 5)) == (@turn == 0)
+  claim (result == @tip.moved(0, -5)) == (@turn == upside_down)
+
   (right, down) = cone_offsets[@turn]
   @tip.moved(right, down)
 }

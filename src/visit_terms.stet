@@ -9,6 +9,7 @@ part of visit
 pub spec fn Visit.is_sound(self) -> Bool {
   is_holding = @cones.in_hand > 0 or @is_napkin_in_hand
   @reach.delay == @customer.delay
+    and has_reach_on_stage(self)
     and @cones.in_hand <= 1
     and (not is_holding or ticks_closed(@reach.hand) > 0)
     and (@napkin is not :wrapped or @cones.on_paddle > 0)
@@ -20,6 +21,19 @@ pub spec fn Visit.is_sound(self) -> Bool {
         and is_on_grip(self)
         and not is_holding
     }
+}
+
+// The hand is on the stage, and so is everything that it will go for.
+spec fn has_reach_on_stage(visit: Visit) -> Bool {
+  visit.reach.hand.at.is_on_stage()
+    and is_seen_on_stage(visit.reach.hand.target)
+    and every seen in visit.reach.pending { is_seen_on_stage(seen) }
+}
+
+spec fn is_seen_on_stage(seen: Sight?) -> Bool {
+  if seen is some(sight) {
+    sight.tip.is_on_stage() and sight.grip.is_on_stage() and sight.grip.x <= 55
+  }
 }
 
 // The ticks until the hand opens.
