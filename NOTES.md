@@ -24,6 +24,7 @@
   or for the stations nearest the stall.
 - While a hand has hold of the cones, only Space and Enter work. After one reaction delay, the
   customer pulls the ice cream free.
+- A key that can do nothing, such as C with a full paddle, leaves an offer standing.
 - A twist may come up to 200 ms before the catch. If no hand takes hold, the napkin or a spare cone
   falls off. The last cone only comes off in a hand.
 - A twist that works draws the paddle back one station. The customer drops the empty cone or the

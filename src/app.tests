@@ -27,3 +27,13 @@ test "a better day replaces the best, and a worse one doesn't" {
   app.play_day(is_serving: false)
   expect app.best == 41
 }
+
+test "the days differ from each other" {
+  var app = App.new(1), favorites = Set<Int>()
+  for _ in 0..4 {
+    app.play_day(is_serving: true)
+    favorites.add(Int(app.day.visit.mood.favorite))
+  }
+
+  expect favorites.size > 1
+}

@@ -64,6 +64,11 @@ fn welcome(customer: Customer, take cones: Cones, edit rng: random.Rng) -> Visit
   claim result.cones.served == (old cones).served
     and result.cones.on_ground == (old cones).on_ground
 
+  claim if (old cones).on_paddle == 0 and (old cones).in_stack > 0 {
+    can_spare_one = (old cones).in_stack - 2 >= 5 - Int(customer)
+    result.cones.on_paddle == if can_spare_one { 2 } else { 1 }
+  }
+
   if cones.can_nest() { cones.nest() }
   if cones.can_nest() and cones.in_stack > customers_after(customer) { cones.nest() }
   Visit.new(customer, Trick.all[rng.below(Trick.all.size)], u8(rng.below(256)), cones)

@@ -69,6 +69,34 @@ test "a good show beats serving at once, and beats dragging it out" (seed: u8) {
   expect good > 5 * play_day(seed, visit => showman(visit, 14)).tips()
 }
 
+test "a receipt counts different tricks, and the day's tips are the sum of the receipts" {
+  day = play_day(1, visit => match visit.customer {
+    :granny if visit.mood.tricks.size < 2 => if visit.reach.hand.pose is :lunging(5) {
+      [:flip]
+    } else {
+      []
+    }
+    :tourist => [:swing(:back)]
+    :child => []
+    else => [:offer]
+  })
+
+  expect day.receipts.map(receipt => (receipt.ending, receipt.different_tricks, receipt.tip)) == [
+    (:served, 1, 6),
+    (:stormed_off, 0, 0),
+    (:snatched, 0, 1),
+    (:served, 0, 10),
+    (:served, 0, 8),
+    (:served, 0, 10),
+  ]
+  expect day.tips() == 35
+}
+
+test "any trick can be a favorite" {
+  favorites = List.filled_by(200, seed => Day.new(seed).visit.mood.favorite)
+  expect Trick.all.all(trick => favorites.has(trick))
+}
+
 test "a customer who's dodged, or kept out of reach, has gone in two minutes" {
   var day = Day.new(1)
   day.begin_teasing()

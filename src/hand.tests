@@ -22,6 +22,29 @@ test "a hand winds up, lunges and closes on a cone that holds still" (rhythm: u8
   expect hand.at == sight.grip
 }
 
+test "a lunge starts beside the cone, and closes in a pixel at a time" {
+  var hand = Hand.new(0)
+  sight = cone_at(37, 15)
+  _ = hand.watch(sight, pose => pose is :lunging(_))
+  expect hand.at == Point { x: 46, y: 15 }
+  for _ in 0..lunge_ticks {
+    before = hand.at
+    hand.step(sight)
+    expect 0 <= before.x - hand.at.x <= 1
+  }
+}
+
+test "the wind-up varies from try to try, and is short for an offer" (rhythm: u8) {
+  var hand = Hand.new(rhythm), lengths = Set<Int>()
+  sight = Sight { ..cone_at(55, 21), is_offered: each(false, true) }
+  for _ in 0..8 {
+    _ = hand.watch(sight, pose => pose is :winding_up(_))
+    lengths.add(hand.watch(sight, pose => pose is :lunging(_)))
+  }
+
+  expect if sight.is_offered { lengths == Set.of([4]) } else { lengths.size > 1 }
+}
+
 test "a cone that keeps moving isn't pounced on" {
   var hand = Hand.new(0)
   for tick in 0..100 {

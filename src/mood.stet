@@ -23,7 +23,11 @@ pub type Mood {
   pub readonly tricks: List<Trick> = [],
 }
 
-pub fn Mood.new(patience: Size, favorite: Trick) -> Mood { Mood { patience, favorite } }
+pub fn Mood.new(patience: Size, favorite: Trick) -> Mood {
+  claim result.tricks.is_empty() and result.patience == patience and result.favorite == favorite
+
+  Mood { patience, favorite }
+}
 
 pub fn Mood.is_annoyed(self) -> Bool { @patience < 0 }
 
@@ -63,6 +67,15 @@ pub spec fn is_moved_by(trick: Trick, before: Mood, after: Mood) -> Bool {
 pub fn Mood.enjoy(edit self, trick: Trick) {
   claim is_moved_by(trick, old self, self)
   claim @tricks == old @tricks + [trick] and @patience == old @patience
+
+  // The favorite counts double, and each repeat costs five points more than the last.
+  claim @favorite == old @favorite
+    and @delight
+      == if (old @tricks).has(trick) {
+        max(old @delight - 5 * (old @tricks).count_of(trick), 0)
+      } else {
+        min(old @delight + trick.worth * if trick == @favorite { 2 } else { 1 }, 100)
+      }
 
   // Only a fresh trick buys time, and it uses one up.
   claim if (old @tricks).has(trick) {

@@ -15,6 +15,11 @@ test "a fresh trick adds its worth, and the favorite adds double" {
   expect after_tricks(Trick.all).delight == 100
 }
 
+test "every trick has its worth" {
+  worths = Trick.all.map(trick => trick.worth)
+  expect worths == [8, 8, 8, 10, 10, 14, 14, 12, 12, 16, 16, 16]
+}
+
 test "each repeat costs more than the last, even of the favorite" {
   expect after_tricks([:ding_dong, :ding_dong]).delight == 33
   expect after_tricks([:ding_dong, :ding_dong, :limbo, :ding_dong]).delight == 31

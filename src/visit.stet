@@ -52,7 +52,7 @@ pub fn Visit.new(customer: Customer, favorite: Trick, rhythm: u8, take cones: Co
 
   claim result.is_sound() and result.customer == customer and result.cones == old cones
   claim result.ticks_left() <= longest_visit
-  claim result.mood.tricks.is_empty() and result.mood.patience == customer.patience
+  claim result.mood == Mood.new(customer.patience, favorite)
 
   Visit {
     customer,
@@ -96,11 +96,15 @@ pub fn Visit.play(edit self, move: Move) {
   claim @mood == old @mood and @reach == old @reach and @cones == old @cones
   claim @ending == old @ending and @customer == old @customer
 
-  // Only Space twists, only Enter offers, and no key gets the paddle out of a hand.
+  // Only Space twists, and only Enter offers. Any other move that does something withdraws the
+  // offer, and no key gets the paddle out of a hand.
   claim @twist
     == if move is :twist and old @twist == 0 and @ending is none { 5 } else { old @twist }
   claim if move is :offer and @ending is none { @paddle.is_offered }
   claim if @paddle.is_offered { move is :offer or (old @paddle).is_offered }
+  claim if @paddle.is_offered and move is not :offer { self == old self }
+  claim @napkin == old @napkin
+    or (move is :fetch_napkin and old @napkin is :absent and @napkin is :wanted)
   claim @tug == old @tug and @paddle.grip() == (old @paddle).grip()
   claim if @is_held() {
     @paddle.station() == (old @paddle).station()

@@ -74,6 +74,54 @@ test "Enter in the same tick as a twist doesn't turn or move a paddle that's hel
   expect visit.paddle.is_drawn_back() and visit.paddle.station().y == 22
 }
 
+test "any other move withdraws an offer, so that the scoop is snatched" {
+  var visit = visit_with(:granny, 2)
+  visit.play(:offer)
+  visit.play(each(Move.swing(:forward), Move.flip, Move.twist, Move.fetch_cone, Move.fetch_napkin))
+  finish(edit visit)
+  expect visit.ending == :snatched
+}
+
+test "a fetch that can bring nothing leaves the offer standing" {
+  var visit = visit_with(:granny, 3)
+  visit.play(:fetch_napkin)
+  wait_until(edit visit, now => now.napkin is :wrapped)
+  visit.play(:offer)
+  visit.play(each(Move.fetch_cone, Move.fetch_napkin))
+  finish(edit visit)
+  expect visit.ending == :served
+}
+
+test "a customer reaches for every station but those nearest the stall, either way up" {
+  (column, row) = (each(0..4), each(0..3))
+  var visit = visit_with(:child, 1)
+  for move in [Move.swing(:back), :swing(:back), :swing(:up)] { visit.play(move) }
+  for _ in 0..column { visit.play(:swing(:forward)) }
+  for _ in 0..row { visit.play(:swing(:down)) }
+  if each(false, true) { visit.play(:flip) }
+  finish(edit visit)
+  expect visit.ending == if column == 0 { :stormed_off } else { :snatched }
+}
+
+test "a bare scoop draws no hand, and takes no napkin" {
+  var visit = visit_with(each(Customer.all), 1)
+  twist_free(edit visit)
+  visit.play(:fetch_napkin)
+  expect visit.napkin is :absent
+  wait(edit visit, 40)
+  for _ in 0..100 {
+    visit.tick()
+    expect visit.reach.hand.pose is :resting and visit.reach.hand.target is none
+  }
+}
+
+test "a dropped cone falls to the ground during a visit" {
+  var visit = visit_with(:granny, 2)
+  visit.play(:twist)
+  wait(edit visit, 20)
+  expect visit.cones.on_ground.map(at => at.y) == [33]
+}
+
 test "a customer who's kept out of reach storms off with nothing" {
   var visit = visit_with(:child, 2)
   visit.play(:swing(:back))

@@ -55,8 +55,20 @@ spec fn is_on_grip(visit: Visit) -> Bool {
 spec fn is_picture_of(sight: Sight, before: Visit, after: Visit) -> Bool {
   sight.tip == after.paddle.tip
     and sight.grip == after.paddle.grip()
+    and sight.has_cone == (before.cones.on_paddle > 0 or has_fetched_cone(before, after))
     and sight.is_flipped == before.paddle.is_flipped
     and sight.is_offered == (before.paddle.is_offered and sight.tip == before.paddle.station())
+}
+
+spec fn has_fetched_cone(before: Visit, after: Visit) -> Bool {
+  is_at_supplies(before, after)
+    and before.cones_wanted > 0
+    and before.cones.in_stack > 0
+    and before.cones.on_paddle < 3
+}
+
+spec fn is_at_supplies(before: Visit, after: Visit) -> Bool {
+  before.ending is none and after.paddle.tip == supplies
 }
 
 // The hand has the cones on this tick, whether it has just caught them or already had.
@@ -109,19 +121,17 @@ spec fn has_moved_cones_fairly(before: Visit, after: Visit) -> Bool {
   (was, now) = (before.cones, after.cones)
   touch = felt(before, after)
   is_over = after.ending is not none
-  is_at_supplies = before.ending is none and after.paddle.tip == supplies
 
-  fetched =
-    one_if(is_at_supplies and before.cones_wanted > 0 and was.in_stack > 0 and was.on_paddle < 3)
-  peeled = one_if(touch is some(:cone(_, _)))
-  taken_back = one_if(touch is some(:cone_taken))
+  fetched = Int(has_fetched_cone(before, after))
+  peeled = Int(touch is some(:cone(_, _)))
+  taken_back = Int(touch is some(:cone_taken))
   let_go = if is_over or after.reach.hand.pose is not :closed(_) { was.in_hand } else { 0 }
   nested = was.on_paddle + fetched + taken_back
 
   // A napkin comes off before any cone, and the last cone only comes off in a hand.
   is_wrapped = before.napkin is :wrapped
-    or (before.napkin is :wanted and is_at_supplies and before.cones_wanted == 0)
-  twisted_off = one_if(is_idle_twist(before, after) and not is_wrapped and nested > 1)
+    or (before.napkin is :wanted and is_at_supplies(before, after) and before.cones_wanted == 0)
+  twisted_off = Int(is_idle_twist(before, after) and not is_wrapped and nested > 1)
 
   handed_over = if after.ending is some(:served | :snatched) { nested } else { 0 }
   put_back = if after.ending is some(:stormed_off) { nested - twisted_off } else { 0 }
@@ -129,10 +139,6 @@ spec fn has_moved_cones_fairly(before: Visit, after: Visit) -> Bool {
     and now.in_hand == was.in_hand + peeled - taken_back - let_go
     and now.served == was.served + handed_over
     and now.on_ground.size == was.on_ground.size + let_go + twisted_off
-}
-
-spec fn one_if(is_so: Bool) -> Int {
-  if is_so { 1 } else { 0 }
 }
 
 // A twist runs out on this tick, and no hand has taken hold.
