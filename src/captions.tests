@@ -1,5 +1,6 @@
 import ./customers { Customer }
 import ./stage { dodge, finish, visit_with, wait, wait_until }
+import ./visit { Move }
 
 test "a dodge on any tick that says NOW! fools any customer" {
   var visit = visit_with(each(Customer.all), 1), chances = 0
@@ -33,6 +34,27 @@ test "a repeat that has no delight left to cost shows no points" {
   var visit = visit_with(:granny, 1)
   for _ in 0..5 { dodge(edit visit, [:flip]) }
   expect banner(visit)?.text == "Somersault again"
+}
+
+test "a trick is a repeat even with others in between, and the complaints don't run out" {
+  var day = Day.new(1), remarks = List<Text>()
+  day.begin_teasing()
+  for move in [Move.swing(:up), :flip, :swing(:down), :flip, :flip, :flip, :flip] {
+    while day.visit.reach.hand.pose is not :lunging(5) { day.tick() }
+    day.play(move)
+    for _ in 0..5 { day.tick() }
+    remarks.push(remark(day) else "")
+  }
+
+  expect remarks[3..]
+    == ["Seen that one.", "That again?", "Is that all you know?", "Is that all you know?"]
+}
+
+test "the banner gives the tip for a scoop that's served" {
+  var visit = visit_with(:granny, 1)
+  visit.play(:offer)
+  finish(edit visit)
+  expect banner(visit) == Banner { text: "Served! Tip ₺4", is_good: true }
 }
 
 test "the advice and the remarks follow a visit that's left too long" {

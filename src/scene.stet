@@ -112,6 +112,9 @@ fn stroll(day: Day) -> Int {
 }
 
 fn hand_position(day: Day) -> Point {
+  // The hand is drawn where it really is, so it can't seem to cheat either.
+  claim if day.phase is :teasing { result == day.visit.reach.hand.at }
+
   at = day.visit.reach.hand.at
   drawn_in = if day.phase is :farewell(ticks) {
     at.toward(hand.rest.moved(-2, 0), ticks)

@@ -42,3 +42,22 @@ test "the picture follows the paddle" {
   flipped.tick()
   expect drawn(day) != drawn(flipped)
 }
+
+// Painting a pixel changes nothing only if it already had that ink.
+fn has_ink(picture: Picture, at: Point, ink: Ink) -> Bool {
+  var dotted = copy picture
+  dotted.dot(at, ink)
+  dotted == picture
+}
+
+test "the ghost stays where the cone was until the customer has seen it move" {
+  var day = Day.new(1)
+  day.begin_teasing()
+  for _ in 0..21 { day.tick() }
+  was_at = day.visit.paddle.grip()
+  day.play(:swing(:back))
+  for _ in 0..20 { day.tick() }
+  expect has_ink(paint(day), was_at, ghostly[1])
+  for _ in 0..3 { day.tick() }
+  expect not has_ink(paint(day), was_at, ghostly[1])
+}

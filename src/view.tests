@@ -2,6 +2,7 @@
 import random
 import ./customers { Customer }
 import ./tricks { Trick }
+import ./visit { Visit }
 
 type Player { state: App, session: ui.Session }
 
@@ -161,6 +162,7 @@ test "the game's keys do nothing while the window is too small" {
 
 test "the title card comes first, and Enter opens the stall" {
   var player = Player.new()
+  player.press("pwf c")
   expect player.screen().contains("ALMOST YOUR ICE CREAM")
   player.press("\r")
   expect player.screen().contains("Be gentle, dear.")
@@ -191,6 +193,61 @@ test "the day ends with its takings, and another can begin" {
   expect screen.contains("CLOSING TIME") and screen.contains("₺41")
   player.press("\r")
   expect player.screen().contains("Tip jar ₺0") and player.screen().contains("stack 18")
+}
+
+// Plays without drawing, and begins with each customer at once.
+fn Player.skip_until(edit self, commands: fn(Visit) -> List<Command>, is_done: fn(App) -> Bool) {
+  for _ in 0..20_000 {
+    if is_done(@state) { return }
+    if @state.day.phase is :greeting(_) { @state.obey(:proceed) }
+    for command in commands(@state.day.visit) { @state.obey(command) }
+    @state.tick()
+  }
+
+  panic("it never happened")
+}
+
+fn meter(filled: Int) -> Text { "█".repeat(filled) + "░".repeat(20 - filled) }
+
+test "the counts and the meters follow the play" {
+  var player = at_the_stall_with(:banker)
+  player.press(" ")
+  player.skip_until(_ => [], now => now.day.visit.is_held())
+  player.press(" ")
+  player.wait(1)
+  screen = player.screen()
+  for count in ["stack 12", "paddle 0", "hands 7", "ground 1"] {
+    expect screen.contains("█{count}█")
+  }
+
+  expect player.state.day.visit.mood.delight == 26
+  expect screen.contains("Delight {meter(6)}") and screen.contains("Tip now ₺26")
+  player.skip_until(_ => [], now => now.day.visit.mood.patience == 65)
+  expect player.screen().contains("Patience {meter(4)}")
+}
+
+test "the takings say how each visit ended, who missed out, and the best day before" {
+  var player = at_the_stall()
+  player.skip_until(_ => [:proceed], now => now.day.phase is :closed)
+  player.press("\r")
+  player.skip_until(
+    visit => match visit.customer {
+      :granny => [:proceed]
+      :tourist => []
+      :child => [:move(:swing(:back))]
+      else => [:move(:fetch_cone), :move(:twist)]
+    },
+    now => now.day.phase is :closed,
+  )
+
+  screen = player.screen()
+  expect screen.contains("Granny Nermin       served        0 tricks    ₺4")
+  expect screen.contains("Todd the tourist    snatched it   0 tricks    ₺3")
+  expect screen.contains("Little Elif         stormed off   0 tricks    ₺0")
+  expect screen.contains("Kemal the banker    got no cone    1 trick    ₺0")
+  expect screen.contains("Madame the critic   no cones were left")
+  expect screen.contains("Volkan, goalkeeper  no cones were left")
+  expect screen.contains("Tips                best before: ₺41          ₺7")
 }
 
 test "a whole day of random keys can be played and drawn" (seed: u32) {
