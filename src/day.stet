@@ -154,7 +154,6 @@ pub fn customer_leaves(start: Day, moves_by_tick: [List<Move>]) -> Bool {
 
     spec before = day
     for move in moves {
-      invariant day.phase == before.phase and day.visit.customer == before.visit.customer
       invariant ticks_left(day.visit, day.phase) == ticks_left(before.visit, before.phase)
 
       day.play(move)
