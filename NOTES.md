@@ -23,7 +23,8 @@
 - A customer only lunges at a cone that they've seen hold still. They don't reach for a bare scoop,
   or for the stations nearest the stall.
 - While a hand has hold of the cones, only Space and Enter work. After one reaction delay, the
-  customer pulls the ice cream free.
+  customer pulls the ice cream free. If both keys come in the same tick, the twist wins.
+- Any miss scores, even if the paddle only moved to fetch something or to make an offer.
 - A key that can do nothing, such as C with a full paddle, leaves an offer standing.
 - A twist may come up to 200 ms before the catch. If no hand takes hold, the napkin or a spare cone
   falls off. The last cone only comes off in a hand.

@@ -28,22 +28,45 @@ last. The tip follows their delight when they get the scoop. It's halved if they
 drains away once their patience has run out, so leave a couple of seconds for serving.
 
 ## What's proved
-- Nothing that the paddle has done within a customer's reaction delay can change how their hand
-  reaches (src/reach.stet, and `Visit.tick`).
-- The cones on the paddle, in hands, in the stack and on the ground always add up to twenty
-  (src/cones.stet).
-- No key scores by itself. A dodge counts only as the hand closes with no cone in its grasp, a
-  twist only if the hand had caught hold and is left with the cone or the napkin, and a take-back
-  only if it loses a cone (src/visit.stet). Which dodge or cone trick it's named as is only tested.
-- A fresh trick raises delight unless it's full, a repeat lowers it unless it's gone, and waiting
-  never raises it (src/mood.stet).
-- For one customer, more delight never means a smaller tip, full delight earns the whole purse if
-  the scoop is served, and a snatch never pays better. A visit's ending and delight are final once
-  it ends. Each customer gets one receipt, which has a tip only if they were served or snatched the
-  scoop (src/mood.stet, src/visit.stet and src/day.stet).
+The proofs cover the rules, from a command such as "twist" to the state of the game, for every order
+of commands and ticks. They count time in ticks. That a tick takes 40 ms, which key gives which
+command, and what's drawn are only tested.
 
-The proofs don't rule out a panic.
+- **Customers don't cheat.** Nothing that the paddle has done within a customer's reaction delay can
+  change how their hand reaches. It closes exactly where they saw a cone, and then stays put for
+  longer than that delay (src/reach.stet, src/hand.stet and `Visit.tick`). How it moves on the way
+  there, and that it does get there, are only tested.
+- **A trick is something that happened to the hand.** Every miss, every catch that's twisted out of,
+  and every cone that's plucked back scores one trick. Nothing else does, and no key scores by
+  itself. A miss is named in the order that NOTES.md gives, and a catch by what the hand was left
+  with (src/visit.stet and src/tricks.stet). Where a swing or a flip takes the paddle is only tested.
+- **No cone appears or vanishes.** The cones on the paddle, in hands, in the stack and on the ground
+  always add up to twenty. Each tick of a visit moves just the cones that the play calls for, and
+  none comes back from the ground or from a served customer until the next day (src/cones.stet,
+  src/visit.stet and src/day.stet).
+- **Fresh tricks build delight, and repeats wear it down,** unless it's already full or gone. The
+  favorite counts double, and each repeat of a trick costs five points more than the last. Without a
+  trick, delight never rises, and it holds while there's patience left (src/mood.stet and
+  `Visit.tick`). Each trick's worth, and how fast delight drains, are only tested.
+- **The tip is earned by timing.** A visit ends as served just when a hand has hold of an offered
+  scoop, and as snatched when it has held one that isn't offered for a reaction delay, unless a twist
+  comes first. A customer storms off just when their delight is gone, they've been annoyed for three
+  seconds, and they aren't holding the scoop or being tricked. The tip is the purse times the
+  delight in percent at that moment, halved for a snatch, and nothing without the ice cream. Each
+  customer who's had their turn gets one receipt, which is never rewritten (src/mood.stet,
+  src/visit.stet and src/day.stet).
+- **The game never gets stuck.** Once the teasing has begun, whatever moves are made, the next
+  customer has come or the stall has closed within two minutes of play, not counting pauses. No
+  command or tick can make the rules panic or hang (src/day.stet and src/app.stet). A panic in the
+  drawing isn't ruled out.
+- The best day's tips are never lowered, and each day's are weighed against them as the next begins
+  (src/app.stet). Adding up a day's receipts is only tested.
 
 ## What's only tested
-That every trick can be done on every customer, the timing of dodges and twists, the exact points
-and tips, which cone goes where, that every customer leaves in the end, the keys and the screen.
+Besides those named above: that every trick can be done on every customer, the timing of dodges,
+that each customer takes as long to react by the clock as the screen says, that the game waits while
+the window is too small, and that the counts, meters, captions and takings match the game. A few of
+the remarks and hints, the higher ranks and most of the artwork have no test.
+
+## What's checked as it runs
+The drawing code's indexes and arithmetic, and that each letter of a sprite has a color.

@@ -1,7 +1,8 @@
 // The terms that the claims in visit.stet are written in. None of this runs in the game.
 //
-// `before` and `after` are the visit at the two ends of a tick. These terms look only at those two,
-// and write their numbers out, so that a slip in the code isn't repeated in the claims.
+// `before` and `after` are the visit at the two ends of a tick. These terms don't call the code
+// that decides a catch or an ending, and write its numbers out, so that a slip there isn't repeated
+// here.
 part of visit
 
 // What holds between ticks. It can't be a claim on the type, since a tick breaks it partway
