@@ -28,14 +28,13 @@ last. The tip follows their delight when they get the scoop. It's halved if they
 drains away once their patience has run out, so leave a couple of seconds for serving.
 
 ## What's proved
-The proofs cover the rules, from a command such as "twist" to the state of the game, for every order
-of commands and ticks. They count time in ticks. That a tick takes 40 ms, which key gives which
-command, and what's drawn are only tested.
+The proofs cover the rules, for every order of moves and ticks, and they count time in ticks. That a
+tick takes 40 ms, that each key makes its move, and what's drawn are only tested.
 
-- **Customers don't cheat.** Nothing that the paddle has done within a customer's reaction delay can
-  change how their hand reaches. It closes exactly where they saw a cone, and then stays put for
-  longer than that delay (src/reach.stet, src/hand.stet and `Visit.tick`). How it moves on the way
-  there, and that it does get there, are only tested.
+- **Customers don't cheat.** While a visit lasts, nothing that the paddle has done within the
+  customer's reaction delay can change how their hand reaches. It closes exactly where they saw a
+  cone, and then stays put for longer than that delay (src/reach.stet, src/hand.stet and
+  `Visit.tick`). How it moves on the way there, and that it does get there, are only tested.
 - **A trick is something that happened to the hand.** Every miss, every catch that's twisted out of,
   and every cone that's plucked back scores one trick. Nothing else does, and no key scores by
   itself. A miss is named in the order that NOTES.md gives, and a catch by what the hand was left

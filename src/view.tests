@@ -223,7 +223,9 @@ test "the counts and the meters follow the play" {
   expect player.state.day.visit.mood.delight == 26
   expect screen.contains("Delight {meter(6)}") and screen.contains("Tip now ₺26")
   player.skip_until(_ => [], now => now.day.visit.mood.patience == 65)
-  expect player.screen().contains("Patience {meter(4)}")
+  later = player.screen()
+  expect later.contains("Patience {meter(4)}")
+  expect later.contains("█hands 6█") and later.contains("█ground 2█")
 }
 
 test "the takings say how each visit ended, who missed out, and the best day before" {
