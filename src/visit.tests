@@ -15,14 +15,20 @@ test "every dodge works on every customer" {
     == [:limbo, :nose_tickler, :somersault, :sky_high, :reel_in, :ding_dong, :false_promise]
 }
 
-test "a dodge fools a customer only if it's within their reaction delay of the catch" {
-  start = visit_with(each(Customer.all), 1)
-  var undisturbed = copy start, catch_tick = 0
-  while not undisturbed.is_held() {
-    undisturbed.tick()
-    catch_tick += 1
+// How long the hand takes to catch the cones, if no key is pressed.
+fn ticks_to_catch(start: Visit) -> Int {
+  var visit = copy start, ticks = 0
+  while not visit.is_held() {
+    visit.tick()
+    ticks += 1
   }
 
+  ticks
+}
+
+test "a dodge fools a customer only if it's within their reaction delay of the catch" {
+  start = visit_with(each(Customer.all), 1)
+  catch_tick = ticks_to_catch(start)
   for lead in 0..=start.customer.delay {
     var visit = copy start
     wait(edit visit, catch_tick - lead)
@@ -39,6 +45,33 @@ test "a dodge fools a customer only if it's within their reaction delay of the c
     finish(edit visit)
     expect visit.ending == :snatched and visit.mood.tricks.is_empty()
   }
+}
+
+test "a flip that the customer has only begun to see is still a Somersault" {
+  var visit = visit_with(:keeper, 1)
+  wait_until(edit visit, now => now.reach.hand.pose is :lunging(10))
+  visit.play(:flip)
+  wait(edit visit, 10)
+  expect visit.mood.tricks == [:somersault]
+}
+
+test "an offer that's never withdrawn isn't a False promise, though the cone was still turning" {
+  var visit = visit_with(:keeper, 1)
+  for move in [Move.swing(:forward), :flip] { visit.play(move) }
+  wait_until(edit visit, now => now.reach.hand.pose is :lunging(10))
+  visit.play(:offer)
+  finish(edit visit)
+  expect visit.mood.tricks == [:somersault] and visit.ending == :served
+}
+
+test "a cone that's caught as it starts to turn is named for the way up that it is" {
+  is_upside_down = each(false, true)
+  var visit = visit_with(:granny, 2)
+  if is_upside_down { visit.play(:flip) }
+  wait_until(edit visit, now => now.reach.hand.pose is :lunging(1))
+  for move in [Move.swing(:forward), :flip] { visit.play(move) }
+  twist_free(edit visit)
+  expect visit.mood.tricks == if is_upside_down { [:dunce_cap] } else { [:empty_cone] }
 }
 
 test "a scoop that's offered earns the full tip, and one that's snatched earns half" {
