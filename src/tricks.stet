@@ -52,15 +52,16 @@ pub fn recognize(touch: Touch) -> Trick {
   }
 }
 
-// Whether a trick describes a miss. Several may.
+// Whether a trick describes a miss. Several may. A swing is what moves the scoop, and a flip is what
+// makes the cone go some other way than the scoop does.
 spec fn fits(trick: Trick, expected: Sight, actual: Sight) -> Bool {
-  right = actual.grip.x - expected.grip.x
-  down = actual.grip.y - expected.grip.y
+  right = actual.tip.x - expected.tip.x
+  down = actual.tip.y - expected.tip.y
   match trick {
     :false_promise => expected.is_offered
     :ding_dong =>
       -2 <= actual.tip.x - paddle.bell.x <= 2 and -2 <= actual.tip.y - paddle.bell.y <= 2
-    :somersault => actual.is_flipped != expected.is_flipped
+    :somersault => actual.grip != expected.grip.moved(right, down)
     :sky_high => down < 0 and down <= right <= -down
     :limbo => -down <= right <= down
     :reel_in => right < down < -right

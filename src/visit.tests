@@ -74,6 +74,42 @@ test "a cone that's caught as it starts to turn is named for the way up that it 
   expect visit.mood.tricks == if is_upside_down { [:dunce_cap] } else { [:empty_cone] }
 }
 
+// The dodges that a move can amount to, if it's the only one that's made.
+fn dodges_by(move: Move) -> List<Trick> {
+  match move {
+    :swing(:up) => [:sky_high]
+    :swing(:down) => [:limbo]
+    :swing(:back) => [:reel_in, :ding_dong]
+    :swing(:forward) => [:nose_tickler]
+    :flip => [:somersault]
+    :twist => []
+    :fetch_cone | :fetch_napkin => [:sky_high, :limbo, :reel_in, :nose_tickler, :ding_dong]
+    :offer => [:sky_high, :limbo, :nose_tickler, :somersault]
+  }
+}
+
+test "wherever and whenever a move is made, a miss is only named for what that move does" {
+  var start = visit_with(each(Customer.granny, Customer.keeper), 2)
+  for move in [Move.swing(:back), :swing(:up)] { start.play(move) }
+  for _ in 0..each(0..3) { start.play(:swing(:forward)) }
+  for _ in 0..each(0..3) { start.play(:swing(:down)) }
+  if each(false, true) { start.play(:flip) }
+
+  // The sweep begins early enough for the customer to see a whole swing or flip.
+  earliest = start.customer.delay + 6
+  wait(edit start, ticks_to_catch(start) - earliest)
+  for lead in reverse 1..=earliest {
+    for move in every_move.filter(move => move is not :twist) {
+      var visit = copy start
+      visit.play(move)
+      wait(edit visit, lead)
+      expect visit.mood.tricks.all(trick => dodges_by(move).has(trick))
+    }
+
+    start.tick()
+  }
+}
+
 test "a scoop that's offered earns the full tip, and one that's snatched earns half" {
   var visit = visit_with(:banker, 1)
   dodge(edit visit, [:flip])

@@ -51,14 +51,16 @@ spec fn is_on_grip(visit: Visit) -> Bool {
   -2 <= at.x - grip.x <= 2 and -2 <= at.y - grip.y <= 2
 }
 
-// The sight shows the paddle where it has got to on this tick, and doesn't show an offer that the
-// player hasn't made.
+// The sight shows the paddle where it has got to on this tick. It shows an offer just when the
+// player has made one, and the cone has come to rest the right way up.
 spec fn is_picture_of(sight: Sight, before: Visit, after: Visit) -> Bool {
   sight.tip == after.paddle.tip
     and sight.grip == after.paddle.grip()
     and sight.has_cone == (before.cones.on_paddle > 0 or has_fetched_cone(before, after))
-    and sight.is_flipped == before.paddle.is_flipped
-    and sight.is_offered == (before.paddle.is_offered and sight.tip == before.paddle.station())
+    and sight.is_offered
+      == (before.paddle.is_offered
+        and sight.tip == before.paddle.station()
+        and sight.grip == sight.tip.moved(0, 5))
 }
 
 spec fn has_fetched_cone(before: Visit, after: Visit) -> Bool {
@@ -84,7 +86,7 @@ spec fn felt(before: Visit, after: Visit) -> Touch? {
   if has_hold(before, after) {
     if before.twist == 0 { return none }
     if before.napkin is :wrapped { return :napkin }
-    return :cone(before.paddle.is_flipped, before.cones.on_paddle == 1)
+    return :cone(after.paddle.grip().y < after.paddle.tip.y, before.cones.on_paddle == 1)
   }
 
   hand = after.reach.hand
