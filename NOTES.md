@@ -31,7 +31,9 @@
 - A twist that works draws the paddle back one station. The customer drops the empty cone or the
   napkin about a second and a half after catching it.
 - If a miss fits several tricks, the order is False promise, Ding dong, Somersault, and then the
-  direction in which the cone went farthest. An upside-down cone is always a Dunce cap.
+  direction in which the cone went farthest. It's a Somersault if the cone has turned at all from
+  how the customer saw it, and a False promise only if they saw it held out, upright and at rest.
+- A cone that's twisted off while it's above the scoop, even at a slant, is always a Dunce cap.
 - A trick is fresh again for each new customer. Their favorite is chosen at random.
 - An annoyed customer storms off, with no tip, when their delight is gone and three seconds have
   passed. The cones on the paddle go back in the stack.

@@ -3,7 +3,10 @@
 import ./geometry { Point }
 
 // What the paddle looks like on one tick.
-pub data Sight { tip: Point, grip: Point, has_cone: Bool, is_flipped: Bool, is_offered: Bool }
+pub data Sight { tip: Point, grip: Point, has_cone: Bool, is_offered: Bool }
+
+// The way from the scoop to the cones, which changes as they flip.
+pub fn Sight.tilt(self) -> Point { @grip.moved(-@tip.x, -@tip.y) }
 
 // The numbers are the ticks that are left.
 pub type Pose =

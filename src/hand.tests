@@ -1,6 +1,6 @@
 fn cone_at(x: Int, y: Int) -> Sight {
   grip = Point { x, y }
-  Sight { tip: grip.moved(0, -5), grip, has_cone: true, is_flipped: false, is_offered: false }
+  Sight { tip: grip.moved(0, -5), grip, has_cone: true, is_offered: false }
 }
 
 // Shows the hand one sight until it takes a pose, and returns how many ticks that took.

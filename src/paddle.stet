@@ -26,6 +26,7 @@ pub const supplies = Point { x: 20, y: 14 }
 
 pub type Paddle {
   pub readonly tip: Point = Point { x: column_x[2], y: row_y[1] },
+  // Which way up the cones are headed. They take four ticks to get there.
   pub readonly is_flipped: Bool = false,
   // Held out for the customer to take. Any other move withdraws the offer.
   pub readonly is_offered: Bool = false,
@@ -40,6 +41,12 @@ pub fn Paddle.new() -> Paddle { Paddle {} }
 pub fn Paddle.station(self) -> Point { Point { x: column_x[@column], y: row_y[@row] } }
 
 pub fn Paddle.is_drawn_back(self) -> Bool { @column == 0 }
+
+// More than halfway over.
+pub fn Paddle.is_upside_down(self) -> Bool { @turn > upside_down / 2 }
+
+// An offer shows once the paddle has come to rest, the right way up.
+pub fn Paddle.is_held_out(self) -> Bool { @is_offered and @tip == @station() and @turn == 0 }
 
 // Where a hand has to close to catch the cones.
 pub fn Paddle.grip(self) -> Point {

@@ -2,7 +2,7 @@ import ./geometry { Point }
 
 fn cone_at(y: Int) -> Sight {
   grip = Point { x: 46, y }
-  Sight { tip: grip.moved(0, -5), grip, has_cone: true, is_flipped: false, is_offered: false }
+  Sight { tip: grip.moved(0, -5), grip, has_cone: true, is_offered: false }
 }
 
 test "the hand goes for where the cone was exactly one delay ago" (delay: Delay) {

@@ -21,7 +21,7 @@ pub table Trick | title: Str      | worth: Int | recipe: Str {
 pub type Touch =
   | air(expected: Sight, actual: Sight)  // it closed on the expected cone, which had gone
   | napkin                               // it was left holding one
-  | cone(is_flipped: Bool, was_last: Bool)
+  | cone(is_upside_down: Bool, was_last: Bool)
   | cone_taken  // the empty cone that it held was plucked away
 
 pub fn recognize(touch: Touch) -> Trick {
@@ -30,9 +30,9 @@ pub fn recognize(touch: Touch) -> Trick {
   claim (result is :empty_cone | :scoop_thief | :dunce_cap) == (touch is :cone(_, _))
   claim (result is :take_back) == (touch is :cone_taken)
 
-  claim if touch is :cone(is_flipped, was_last) {
-    (result is :dunce_cap) == is_flipped
-      and (result is :scoop_thief) == (was_last and not is_flipped)
+  claim if touch is :cone(is_upside_down, was_last) {
+    (result is :dunce_cap) == is_upside_down
+      and (result is :scoop_thief) == (was_last and not is_upside_down)
   }
 
   // A miss is named as a dodge that fits it, and none that fits outranks that one.
@@ -52,8 +52,8 @@ pub fn recognize(touch: Touch) -> Trick {
   }
 }
 
-// Whether a trick describes a miss. Several may. A swing is what moves the scoop, and a flip is what
-// makes the cone go some other way than the scoop does.
+// Whether a trick describes a miss. Several may. A swing is what moves the scoop, and a flip is
+// what makes the cone go some other way than the scoop does.
 spec fn fits(trick: Trick, expected: Sight, actual: Sight) -> Bool {
   right = actual.tip.x - expected.tip.x
   down = actual.tip.y - expected.tip.y
@@ -61,7 +61,8 @@ spec fn fits(trick: Trick, expected: Sight, actual: Sight) -> Bool {
     :false_promise => expected.is_offered
     :ding_dong =>
       -2 <= actual.tip.x - paddle.bell.x <= 2 and -2 <= actual.tip.y - paddle.bell.y <= 2
-    :somersault => actual.grip != expected.grip.moved(right, down)
+    :somersault =>
+      actual.grip.x - expected.grip.x != right or actual.grip.y - expected.grip.y != down
     :sky_high => down < 0 and down <= right <= -down
     :limbo => -down <= right <= down
     :reel_in => right < down < -right
@@ -83,7 +84,7 @@ spec fn rank(trick: Trick) -> Int {
 fn recognize_dodge(expected: Sight, actual: Sight) -> Trick {
   if expected.is_offered { return :false_promise }
   if actual.tip.distance_to(paddle.bell) <= 2 { return :ding_dong }
-  if actual.is_flipped != expected.is_flipped { return :somersault }
+  if actual.tilt() != expected.tilt() { return :somersault }
 
   right = actual.grip.x - expected.grip.x
   down = actual.grip.y - expected.grip.y

@@ -2,8 +2,10 @@ import ./geometry { Point }
 
 fn cone_at(x: Int, y: Int) -> Sight {
   tip = Point { x, y }
-  Sight { tip, grip: tip.moved(0, 5), has_cone: true, is_flipped: false, is_offered: false }
+  Sight { tip, grip: tip.moved(0, 5), has_cone: true, is_offered: false }
 }
+
+fn flipped_at(x: Int, y: Int) -> Sight { Sight { ..cone_at(x, y), grip: Point { x, y: y - 5 } } }
 
 fn dodge_to(actual: Sight) -> Trick { recognize(:air(cone_at(46, 16), actual)) }
 
@@ -13,8 +15,7 @@ test "a dodge is named for where the cone went" {
   expect dodge_to(cone_at(37, 16)) == :reel_in
   expect dodge_to(cone_at(55, 16)) == :nose_tickler
   expect dodge_to(cone_at(27, 10)) == :ding_dong
-  expect dodge_to(Sight { ..cone_at(46, 16), grip: Point { x: 46, y: 11 }, is_flipped: true })
-    == :somersault
+  expect dodge_to(flipped_at(46, 16)) == :somersault
 }
 
 test "a diagonal dodge goes by its longer side, and a tie by its height" {
@@ -24,8 +25,8 @@ test "a diagonal dodge goes by its longer side, and a tie by its height" {
 
 test "a miss that fits several tricks is a False promise, then a Ding dong, then a Somersault" {
   offered = Sight { ..cone_at(55, 16), is_offered: true }
-  flipped_at_bell = Sight { ..cone_at(27, 10), is_flipped: true }
-  flipped_on_high = Sight { ..cone_at(46, 10), is_flipped: true }
+  flipped_at_bell = flipped_at(27, 10)
+  flipped_on_high = flipped_at(46, 10)
   expect recognize(:air(offered, each(flipped_at_bell, flipped_on_high, cone_at(27, 10))))
     == :false_promise
   expect dodge_to(flipped_at_bell) == :ding_dong

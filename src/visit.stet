@@ -71,8 +71,7 @@ pub fn Visit.sight(self) -> Sight {
     tip: @paddle.tip,
     grip: @paddle.grip(),
     has_cone: @cones.on_paddle > 0,
-    is_flipped: @paddle.is_flipped,
-    is_offered: @paddle.is_offered and @paddle.tip == @paddle.station(),
+    is_offered: @paddle.is_held_out(),
   }
 }
 
@@ -258,7 +257,7 @@ fn Visit.slip_free(edit self) -> Touch {
   }
 
   @cones.leave_outer_in_hand()
-  :cone(@paddle.is_flipped, @cones.on_paddle == 0)
+  :cone(@paddle.is_upside_down(), @cones.on_paddle == 0)
 }
 
 // The last cone sticks to the scoop, so it only comes off in a hand.
