@@ -231,6 +231,28 @@ test "an empty cone can be taken back until it's dropped" {
   expect too_slow.mood.tricks == [:empty_cone] and too_slow.cones.on_ground.size == 1
 }
 
+test "a paddle that's caught in mid-swing is drawn back from where it was caught" {
+  var visit = visit_with(:granny, 2)
+  wait_until(edit visit, now => now.reach.hand.pose is :lunging(8))
+  visit.play(:swing(:back))
+  wait(edit visit, 5)
+  for _ in 0..2 { visit.play(:swing(:forward)) }
+  twist_free(edit visit)
+  wait(edit visit, 20)
+  expect visit.mood.tricks == [:empty_cone] and visit.paddle.tip.x == 37
+}
+
+test "a cone that's caught off center isn't taken back as the paddle draws away" {
+  var visit = visit_with(:child, 2)
+  wait(edit visit, 25)
+  visit.play(:fetch_cone)
+  wait_until(edit visit, now => now.is_held())
+  expect visit.reach.hand.at.x < visit.paddle.grip().x
+  twist_free(edit visit)
+  wait(edit visit, 20)
+  expect visit.mood.tricks == [:empty_cone]
+}
+
 test "a twist works from just before the catch until the customer has had time to react" {
   var visit = visit_with(each(Customer.all), 2)
   wait_until(edit visit, now => now.reach.hand.pose is :lunging(10))
