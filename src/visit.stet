@@ -172,6 +172,14 @@ pub fn Visit.tick(edit self) {
   claim has_moved_cones_fairly(old self, self)
   claim if old @ending is none { twists_fairly(old self, self) }
 
+  // A twist that works sends the paddle back from the hand, and withdraws any offer. A tick does
+  // nothing else to an offer, or to where the paddle is headed.
+  claim if felt(old self, self) is some(:napkin | :cone(_, _)) {
+    4 <= @paddle.tip.x - @paddle.station().x <= 14 and not @paddle.is_offered
+  } else {
+    @paddle.station() == (old @paddle).station() and @paddle.is_offered == (old @paddle).is_offered
+  }
+
   // Whatever the rules above say, nobody who tips goes without a cone, and none comes back.
   claim if old @ending is none and @has_scoop() { @cones.served > (old @cones).served }
   claim @cones.follows(old @cones)

@@ -253,6 +253,41 @@ test "a cone that's caught off center isn't taken back as the paddle draws away"
   expect visit.mood.tricks == [:empty_cone]
 }
 
+test "however the cones came to be caught, a twist scores one trick and draws the paddle back" {
+  var start = visit_with(:child, 2), catches = 0
+  if each(false, true) { start.play(:flip) }
+  moves = every_move.filter(move => move is not :twist | :offer)
+  first = each(moves)
+  earliest = 24
+  wait(edit start, ticks_to_catch(start) - earliest)
+
+  // Any two moves, on any two ticks before the hand closes.
+  for lead in reverse 1..=earliest {
+    var begun = copy start
+    begun.play(first)
+    for second_lead in reverse 1..=lead {
+      for second in moves {
+        var visit = copy begun
+        visit.play(second)
+        wait(edit visit, second_lead)
+        if not visit.is_held() { continue }
+
+        catches += 1
+        caught_at = visit.paddle.tip
+        twist_free(edit visit)
+        wait_until(edit visit, now => now.reach.hand.pose is not :closed(_))
+        expect visit.mood.tricks.size == 1 and visit.paddle.tip.x < caught_at.x
+      }
+
+      begun.tick()
+    }
+
+    start.tick()
+  }
+
+  expect catches > 0
+}
+
 test "a twist works from just before the catch until the customer has had time to react" {
   var visit = visit_with(each(Customer.all), 2)
   wait_until(edit visit, now => now.reach.hand.pose is :lunging(10))
