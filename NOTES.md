@@ -28,8 +28,9 @@
 - A key that can do nothing, such as C with a full paddle, leaves an offer standing.
 - A twist may come up to 200 ms before the catch. If no hand takes hold, the napkin or a spare cone
   falls off. The last cone only comes off in a hand.
-- A twist that works draws the paddle back one station. The customer drops the empty cone or the
-  napkin about a second and a half after catching it.
+- A twist that works draws the paddle back one station from where it was caught. A Take-back needs a
+  swing, a flip or an offer after that. The customer drops the empty cone or the napkin about a
+  second and a half after catching it.
 - If a miss fits several tricks, the order is False promise, Ding dong, Somersault, and then the
   direction in which the cone went farthest. It's a Somersault if the cone has turned at all from
   how the customer saw it, and a False promise only if they saw it held out, upright and at rest.

@@ -12,6 +12,7 @@ type Turn = Int where 0 <= it <= 4
 
 const column_x = [27, 37, 46, 55]
 const row_y = [10, 16, 22]
+const half_a_swing = 5
 const speed = 3
 
 // The way from the scoop to the middle of the cones, at each stage of a flip.
@@ -30,6 +31,8 @@ pub type Paddle {
   pub readonly is_flipped: Bool = false,
   // Held out for the customer to take. Any other move withdraws the offer.
   pub readonly is_offered: Bool = false,
+  // A twist has drawn it back, and the player hasn't swung, flipped or offered it since.
+  pub readonly is_recoiling: Bool = false,
   column: Column = 2,
   row: Row = 1,
   turn: Turn = 0,
@@ -63,6 +66,7 @@ pub fn Paddle.grip(self) -> Point {
 
 pub fn Paddle.swing(edit self, direction: Direction) {
   @is_offered = false
+  @is_recoiling = false
   match direction {
     :up => @row = max(@row - 1, 0)
     :down => @row = min(@row + 1, row_y.size - 1)
@@ -73,12 +77,14 @@ pub fn Paddle.swing(edit self, direction: Direction) {
 
 pub fn Paddle.flip(edit self) {
   @is_offered = false
+  @is_recoiling = false
   @is_flipped = not @is_flipped
 }
 
 // Holds the ice cream out in front of the customer, the right way up.
 pub fn Paddle.offer(edit self) {
   @is_offered = true
+  @is_recoiling = false
   @is_flipped = false
   @column = column_x.size - 1
   @row = 1
@@ -88,6 +94,13 @@ pub fn Paddle.offer(edit self) {
 pub fn Paddle.give_in(edit self) { @is_offered = true }
 
 pub fn Paddle.withdraw_offer(edit self) { @is_offered = false }
+
+// Draws back one station from the one that it's nearest, wherever it was headed.
+pub fn Paddle.recoil(edit self) {
+  @is_offered = false
+  @is_recoiling = true
+  @column = column_x.find_last_where(x => x + half_a_swing <= @tip.x) else 0
+}
 
 // Moves for one tick, toward the supplies or else toward its station.
 pub fn Paddle.glide(edit self, is_fetching: Bool) {

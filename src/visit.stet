@@ -112,6 +112,12 @@ pub fn Visit.play(edit self, move: Move) {
       and @cones_wanted == old @cones_wanted
   }
 
+  // After a twist, it takes a swing, a flip or an offer to allow a take-back, and any of them will.
+  claim if @ending is none and not @is_held() {
+    @paddle.is_recoiling
+      == ((old @paddle).is_recoiling and move is :twist | :fetch_cone | :fetch_napkin)
+  }
+
   if @ending is not none { return }
   match move {
     :offer => if @is_held() { @paddle.give_in() } else { @paddle.offer() }
@@ -173,11 +179,16 @@ pub fn Visit.tick(edit self) {
   claim if old @ending is none { twists_fairly(old self, self) }
 
   // A twist that works sends the paddle back from the hand, and withdraws any offer. A tick does
-  // nothing else to an offer, or to where the paddle is headed.
+  // nothing else to an offer, or to where the paddle is headed. So only a key can end the recoil,
+  // and allow a take-back.
   claim if felt(old self, self) is some(:napkin | :cone(_, _)) {
-    4 <= @paddle.tip.x - @paddle.station().x <= 14 and not @paddle.is_offered
+    4 <= @paddle.tip.x - @paddle.station().x <= 14
+      and @paddle.is_recoiling
+      and not @paddle.is_offered
   } else {
-    @paddle.station() == (old @paddle).station() and @paddle.is_offered == (old @paddle).is_offered
+    @paddle.station() == (old @paddle).station()
+      and @paddle.is_recoiling == (old @paddle).is_recoiling
+      and @paddle.is_offered == (old @paddle).is_offered
   }
 
   // Whatever the rules above say, nobody who tips goes without a cone, and none comes back.
@@ -245,7 +256,9 @@ fn Visit.feel(edit self) -> Touch? {
   }
 
   if @is_held() and @twist > 0 { return @slip_free() }
-  if @cones.in_hand > 0 and @cones.has_room() and @is_hand_on_grip() {
+
+  // The paddle may still be within the hand's reach as it draws away, which isn't a take-back.
+  if @cones.in_hand > 0 and @cones.has_room() and @is_hand_on_grip() and not @paddle.is_recoiling {
     @cones.take_back()
     return :cone_taken
   }
@@ -257,7 +270,7 @@ fn Visit.feel(edit self) -> Touch? {
 fn Visit.slip_free(edit self) -> Touch {
   @tug = none
   @twist = 0
-  @paddle.swing(:back)
+  @paddle.recoil()
   if @napkin is :wrapped {
     @napkin = :absent
     @is_napkin_in_hand = true

@@ -288,6 +288,14 @@ test "however the cones came to be caught, a twist scores one trick and draws th
   expect catches > 0
 }
 
+test "an empty cone can be taken back on the very tick after the twist" {
+  var visit = visit_with(:granny, 2)
+  twist_free(edit visit)
+  visit.play(:swing(:forward))
+  visit.tick()
+  expect visit.mood.tricks == [:empty_cone, :take_back]
+}
+
 test "a twist works from just before the catch until the customer has had time to react" {
   var visit = visit_with(each(Customer.all), 2)
   wait_until(edit visit, now => now.reach.hand.pose is :lunging(10))

@@ -97,11 +97,8 @@ spec fn felt(before: Visit, after: Visit) -> Touch? {
   }
 
   is_still_in_hand = before.cones.in_hand > 0 and hand.pose is :closed(_)
-  if is_still_in_hand and before.cones.on_paddle < 3 and is_on_grip(after) {
-    :cone_taken
-  } else {
-    none
-  }
+  is_swung_in = is_on_grip(after) and not before.paddle.is_recoiling
+  if is_still_in_hand and before.cones.on_paddle < 3 and is_swung_in { :cone_taken } else { none }
 }
 
 // The hand is left with just what the trick says, and the paddle is free.
