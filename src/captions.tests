@@ -74,3 +74,27 @@ test "the advice and the remarks follow a visit that's left too long" {
 test "every recipe fits on the line" {
   expect "Enter begins. ♥ {how_to(each(Trick.all))}".char_count() <= 80
 }
+
+// The first customer's visit, after all but the last cone have been twisted onto the ground.
+fn down_to_the_last_cone() -> Day {
+  var day = Day.new(1)
+  day.begin_teasing()
+  while day.visit.cones.in_stack > 0 or day.visit.cones.on_paddle > 1 {
+    for move in [Move.fetch_cone, :twist] { day.play(move) }
+    day.tick()
+  }
+
+  day
+}
+
+test "the advice is to take back the day's last cone, even if that's a repeat" {
+  var day = down_to_the_last_cone()
+  for _ in 0..2 {
+    while not day.visit.is_held() { day.tick() }
+    day.play(:twist)
+    day.tick()
+    expect advice(day).starts_with("Take-back")
+    day.play(:swing(:forward))
+    day.tick()
+  }
+}
