@@ -1,3 +1,4 @@
+import random
 import ./customers { Customer }
 import ./stage { dodge, finish, visit_with, wait, wait_until }
 import ./visit { Move }
@@ -95,6 +96,27 @@ test "the advice is to take back the day's last cone, even if that's a repeat" {
     day.tick()
     expect advice(day).starts_with("Take-back")
     day.play(:swing(:forward))
+    day.tick()
+  }
+}
+
+test "the advice never names a key that can't help, as the cones run out" (seed: u32) {
+  var day = down_to_the_last_cone(), rng = random.new(seed)
+  while day.phase is :teasing {
+    (text, visit) = (advice(day), day.visit)
+    if text.contains("C fetches") { expect visit.cones.in_stack > 0 }
+    if text.contains("Enter") or text.contains("take it") { expect visit.cones.on_paddle > 0 }
+    if text.contains("Space") { expect visit.is_held() }
+
+    // This player twists out of every catch, and often swings back for the cone.
+    if visit.is_held() {
+      day.play(:twist)
+    } else if visit.cones.in_hand > 0 and visit.paddle.is_recoiling and rng.below(15) == 0 {
+      day.play(:swing(:forward))
+    } else if rng.below(80) == 0 {
+      day.play([Move.flip, :fetch_napkin, :swing(:up), :swing(:down)][rng.below(4)])
+    }
+
     day.tick()
   }
 }
