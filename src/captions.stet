@@ -112,7 +112,12 @@ pub fn advice(day: Day) -> Text {
     return "Caught! Space twists free, and Enter gives in gracefully."
   }
 
-  if visit.cones.in_hand > 0 and not mood.tricks.has(:take_back) { return how_to(:take_back) }
+  // Even a repeat is worth it, to save the day's last cone.
+  is_last_cone = visit.cones.in_stack + visit.cones.on_paddle == 0
+  if visit.cones.in_hand > 0 and (is_last_cone or not mood.tricks.has(:take_back)) {
+    return how_to(:take_back)
+  }
+
   if visit.cones.on_paddle == 0 { return "Nobody reaches for a bare scoop. C fetches a cone." }
   if visit.paddle.is_offered { return "Hold still, and let them take it." }
   if mood.is_annoyed() { return "The tip is melting away. Enter serves the scoop!" }
