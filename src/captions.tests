@@ -76,20 +76,22 @@ test "every recipe fits on the line" {
   expect "Enter begins. ♥ {how_to(each(Trick.all))}".char_count() <= 80
 }
 
-// The first customer's visit, after all but the last cone have been twisted onto the ground.
-fn down_to_the_last_cone() -> Day {
+// The first customer's visit, once cones have been twisted onto the ground until the paddle has one
+// and the stack has this many.
+fn down_to(in_stack: Int) -> Day {
   var day = Day.new(1)
   day.begin_teasing()
-  while day.visit.cones.in_stack > 0 or day.visit.cones.on_paddle > 1 {
-    for move in [Move.fetch_cone, :twist] { day.play(move) }
-    day.tick()
+  while day.visit.cones.in_stack > in_stack or day.visit.cones.on_paddle > 1 {
+    day.play(if day.visit.cones.on_paddle > 1 { :twist } else { :fetch_cone })
+    before = day.visit.cones.on_paddle
+    while day.visit.cones.on_paddle == before { day.tick() }
   }
 
   day
 }
 
 test "the advice is to take back the day's last cone, even if that's a repeat" {
-  var day = down_to_the_last_cone()
+  var day = down_to(0)
   for _ in 0..2 {
     while not day.visit.is_held() { day.tick() }
     day.play(:twist)
@@ -101,7 +103,7 @@ test "the advice is to take back the day's last cone, even if that's a repeat" {
 }
 
 test "the advice never names a key that can't help, as the cones run out" (seed: u32) {
-  var day = down_to_the_last_cone(), rng = random.new(seed)
+  var day = down_to(each(0, 1)), rng = random.new(seed)
   while day.phase is :teasing {
     (text, visit) = (advice(day), day.visit)
     if text.contains("C fetches") { expect visit.cones.in_stack > 0 }
@@ -114,7 +116,7 @@ test "the advice never names a key that can't help, as the cones run out" (seed:
     } else if visit.cones.in_hand > 0 and visit.paddle.is_recoiling and rng.below(15) == 0 {
       day.play(:swing(:forward))
     } else if rng.below(80) == 0 {
-      day.play([Move.flip, :fetch_napkin, :swing(:up), :swing(:down)][rng.below(4)])
+      day.play([Move.flip, :fetch_cone, :fetch_napkin, :swing(:up), :swing(:down)][rng.below(5)])
     }
 
     day.tick()
