@@ -19,6 +19,20 @@ test "q quits, and the terminal is put back" {
   expect Stdout.out.contains("Granny Nermin")
 }
 
+test "the game isn't the same each time that it's started" {
+  run_as_written()
+  var favorites = Set<Text>()
+  for _ in 0..8 {
+    Stdout.out.clear()
+    Stdin.after(100ms, "q")
+    expect main() == 0
+    (_, some(marked)) = Stdout.out.utf8_lossy().cut_text("♥") else panic("no favorite is marked")
+    favorites.add(marked.first_bytes(5))
+  }
+
+  expect favorites.size > 1
+}
+
 test "Ctrl-C isn't a success" {
   run_as_written()
   Stdin.after(1s, "\x03")
