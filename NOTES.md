@@ -6,6 +6,13 @@
   meter respond to a trick at once.
 - The spec has no place for a cone that was served. It counts as "in a hand" for the rest of the
   day. A cone that's dropped counts as on the ground from the moment that it starts to fall.
+- Should serving count as a dodge? Enter carries the scoop to the front, so if it's pressed just
+  before a hand closes, the hand misses and a trick scores. If that's a repeat, it lowers the tip.
+  The other way is for a miss to score nothing while an offer stands.
+- Should the takings stay up for a moment? Enter starts another day at once, so someone who's still
+  tapping it as the last customer leaves never sees them.
+- May a dropped cone leave the picture? One that falls from the top front station, upside down, can
+  drift past the right edge. It's still counted as on the ground.
 
 ## Rules that must always hold
 1. **Customers don't cheat.** A hand reaches using only what its owner saw at least one reaction

@@ -25,7 +25,7 @@ soon and they see it. The pale ghost is where they think the cone is. Or let the
 
 Fresh tricks build delight, their favorite (♥) counts double, and each repeat costs more than the
 last. The tip follows their delight when they get the scoop. It's halved if they snatch it, and
-drains away once their patience has run out, so leave a couple of seconds for serving.
+drains away once their patience has run out, so leave about three seconds for serving.
 
 ## What's proved
 The proofs cover the rules, for every order of moves and ticks, and they count time in ticks. That a
@@ -37,8 +37,11 @@ tick takes 40 ms, that each key makes its move, and what's drawn are only tested
   `Visit.tick`). How it moves on the way there, and that it does get there, are only tested.
 - **A trick is something that happened to the hand.** Every miss, every catch that's twisted out of,
   and every cone that's plucked back scores one trick. Nothing else does, and no key scores by
-  itself. A miss is named in the order that NOTES.md gives, and a catch by what the hand was left
-  with (src/visit.stet and src/tricks.stet). Where a swing or a flip takes the paddle is only tested.
+  itself, though any move can cause a miss, even Enter. A miss is named from where the scoop and the
+  cone went, in the order that NOTES.md gives, and a catch by what the hand was left with. A twist
+  that works sends the paddle back, and no Take-back follows without a swing, a flip or an offer
+  (src/visit.stet and src/tricks.stet). Where a swing or a flip takes the paddle, and fetching a
+  napkin, are only tested.
 - **No cone appears or vanishes.** The cones on the paddle, in hands, in the stack and on the ground
   always add up to twenty. Each tick of a visit moves just the cones that the play calls for, and
   none comes back from the ground or from a served customer until the next day (src/cones.stet,
