@@ -1,43 +1,43 @@
 # Notes
 
 ## Open questions
-- The spec says what a customer may reach by, but nothing about touch. Here a hand that has closed
-  stays where it is for at least the reaction delay, whatever it feels. The face and the delight
-  meter respond to a trick at once.
-- The spec has no place for a cone that was served. It counts as "in a hand" for the rest of the
-  day. A cone that's dropped counts as on the ground from the moment that it starts to fall.
-- Should serving count as a dodge? Enter carries the scoop to the front, so if it's pressed just
-  before a hand closes, the hand misses and a trick scores. If that's a repeat, it lowers the tip.
-  The other way is for a miss to score nothing while an offer stands.
-- Should the takings stay up for a moment? Enter starts another day at once, so someone who's still
-  tapping it as the last customer leaves never sees them.
 - May a dropped cone leave the picture? One that falls from the top front station, upside down, can
   drift past the right edge. It's still counted as on the ground.
 
 ## Rules that must always hold
 1. **Customers don't cheat.** A hand reaches using only what its owner saw at least one reaction
-   delay ago.
+   delay ago. A hand that has closed stays where it is for at least that delay, whatever it feels,
+   while the face and the delight meter respond to a trick at once.
 2. **A trick is something that happened to the hand.** It's recognized from what the hand caught or
    missed, and no key scores by itself.
 3. **No cone appears or vanishes.** Every cone is on the paddle, in a hand, in the stack or on the
-   ground.
+   ground. A served cone counts as in a hand for the rest of the day, and a dropped one as on the
+   ground from the moment that it starts to fall.
 4. **Fresh tricks build delight, and repeats wear it down.**
 5. **The tip is earned by timing.** It follows the delight at the moment that the scoop changes
    hands, stalling never raises it, and nobody tips twice or without their ice cream.
 6. **The game never gets stuck.** Every customer leaves in the end, whatever I press.
+7. **Serving isn't a trick.** No trick scores while my offer stands, and every other miss, twisted
+   catch and take-back scores.
+8. **The takings stay up.** They're on the screen for two seconds before any key can start another
+   day.
 
 ## Other rules
 - A customer only lunges at a cone that they've seen hold still. They don't reach for a bare scoop,
   or for the stations nearest the stall.
 - While a hand has hold of the cones, only Space and Enter work. After one reaction delay, the
   customer pulls the ice cream free. If both keys come in the same tick, the twist wins.
-- Any miss scores, even if the paddle only moved to fetch something or to make an offer.
+- A miss scores even if the paddle only moved to fetch something, or for an offer that has since
+  been withdrawn. What matters is whether an offer stands at the moment of the miss or the pick-up.
+- During an offer, a hand that closes on air just misses, and an empty cone that the scoop meets in
+  their hand is just picked up. Neither gets a banner or a remark, moves their delight, is ticked
+  off, counts on the receipt, makes a later trick a repeat, or keeps anyone from storming off.
 - A key that can do nothing, such as C with a full paddle, leaves an offer standing.
 - A twist may come up to 200 ms before the catch. If no hand takes hold, the napkin or a spare cone
   falls off. The last cone only comes off in a hand.
-- A twist that works draws the paddle back one station from where it was caught. A Take-back needs a
-  swing, a flip or an offer after that. The customer drops the empty cone or the napkin about a
-  second and a half after catching it.
+- A twist that works withdraws any offer, scores, and draws the paddle back one station from where
+  it was caught. Picking the cone up again needs a swing, a flip or an offer after that. The
+  customer drops the empty cone or the napkin about a second and a half after catching it.
 - If a miss fits several tricks, the order is False promise, Ding dong, Somersault, and then the
   direction in which the cone went farthest. It's a Somersault if the cone has turned at all from
   how the customer saw it, and a False promise only if they saw it held out, upright and at rest.
@@ -48,5 +48,8 @@
 - A scoop starts in two cones, or in one if later customers need the rest. The customer gets all the
   cones that are under it. Napkins never run out.
 - If no cone is left for a customer, the stall closes early.
+- For the first two seconds of the takings, even after an early closing, Enter doesn't start another
+  day and isn't remembered, and its prompt is hidden. Time that's paused, or spent in a window
+  that's too small, doesn't count. P and Q work throughout, and Enter still ends a pause.
 - The game waits between customers, and while the window is too small, when only Q works.
 - Nothing is saved. The best day's tips are remembered until the program ends.
