@@ -1,6 +1,8 @@
 import extra/tui { Frame }
 import ./customers { Customer }
+import ./hud
 import ./stage { dodge, finish, visit_with, wait_until }
+import ./visit { Move }
 
 test "the face follows the mood" {
   var visit = visit_with(:granny, 1)
@@ -60,4 +62,67 @@ test "the ghost stays where the cone was until the customer has seen it move" {
   expect has_ink(paint(day), was_at, ghostly[1])
   for _ in 0..3 { day.tick() }
   expect not has_ink(paint(day), was_at, ghostly[1])
+}
+
+// Whether each pixel of a dropped cone passes the test.
+fn all_pixels(cone: Point, is_right: fn(Point, Ink) -> Bool) -> Bool {
+  for down, row in art.fallen_cone.lines() {
+    for right, letter in row.bytes {
+      if letter != '.' and not is_right(cone.moved(right - 2, down), ink_of(letter)) {
+        return false
+      }
+    }
+  }
+
+  true
+}
+
+fn is_unclipped(cone: Point) -> Bool {
+  all_pixels(cone, (at, _) => 0 <= at.x < picture.width and 0 <= at.y < picture.height)
+}
+
+fn Day.play_and_wait(edit self, moves: [Move], ticks: Int) {
+  for move in moves { @play(move) }
+  for _ in 0..ticks { @tick() }
+}
+
+// Follows the next cone that's dropped, all the way down to where it's painted on the ground.
+fn expect_to_see_it_fall(edit day: Day) {
+  next = day.visit.cones.on_ground.size
+  while day.visit.cones.on_ground.size == next { day.tick() }
+  for _ in 0..picture.height {
+    expect is_unclipped(day.visit.cones.on_ground[next])
+    day.tick()
+  }
+
+  (cone, painted) = (day.visit.cones.on_ground[next], paint(day))
+  expect cone.y == 33 and all_pixels(cone, (at, ink) => has_ink(painted, at, ink))
+}
+
+test "a Dunce cap that's dropped from the top front station stays in the picture" {
+  var day = Day.new(1)
+  day.begin_teasing()
+  day.play_and_wait([:swing(:back), :swing(:back)], 10)
+  for _ in 0..2 {
+    day.play_and_wait([:twist], 10)
+    day.play_and_wait([:fetch_cone], 10)
+  }
+
+  for _ in 0..3 { day.play(:swing(:forward)) }
+  for move in [Move.swing(:up), :flip] { day.play(move) }
+  while not day.visit.is_held() { day.tick() }
+  day.play(:twist)
+  expect_to_see_it_fall(edit day)
+
+  var frame = Frame.new((hud.columns, hud.rows))
+  hud.draw(edit frame, day, has_captions: true)
+  expect frame.text().contains("✓Dunce cap") and frame.text().contains("ground 3")
+}
+
+test "a cone that's twisted off upside down by the bell stays in the picture" {
+  var day = Day.new(1)
+  day.begin_teasing()
+  day.play_and_wait([:swing(:back), :swing(:back), :swing(:up), :flip], 10)
+  day.play(:twist)
+  expect_to_see_it_fall(edit day)
 }
