@@ -20,13 +20,18 @@ pub type Cones {
   claim @in_stack + @on_paddle + @in_hand + @served + @on_ground.size == cones_per_day
   claim @on_paddle <= max_nested
 
-  // A cone falls from the stage, and drifts by no more than it falls.
-  claim every at in @on_ground { 0 <= at.y < 36 and -at.y <= at.x < 80 + at.y }
+  // **Every cone on the ground is inside the picture.**
+  claim every at in @on_ground { fits_in_picture(at) }
   claim every method { @follows(old self) }
 
 // A cone that has been served or dropped never comes back.
 pub spec fn Cones.follows(self, earlier: Cones) -> Bool {
   @served >= earlier.served and @on_ground.size >= earlier.on_ground.size
+}
+
+// Whether all of a dropped cone would show at this point. It's six pixels wide and three high.
+pub fn fits_in_picture(at: Point) -> Bool {
+  at.is_on_stage() and at.moved(-2, 0).is_on_stage() and at.moved(3, 2).is_on_stage()
 }
 
 pub fn Cones.new() -> Cones { Cones {} }

@@ -1,4 +1,5 @@
 import extra/tui { Frame }
+import ./cones { Cones, fits_in_picture }
 import ./customers { Customer }
 import ./hud
 import ./stage { dodge, finish, visit_with, wait_until }
@@ -125,4 +126,35 @@ test "a cone that's twisted off upside down by the bell stays in the picture" {
   day.play_and_wait([:swing(:back), :swing(:back), :swing(:up), :flip], 10)
   day.play(:twist)
   expect_to_see_it_fall(edit day)
+}
+
+test "the rules and the artwork agree on where a dropped cone fits" {
+  for y in -5..picture.height + 5 {
+    for x in -5..picture.width + 5 {
+      expect fits_in_picture(Point { x, y }) == is_unclipped(Point { x, y })
+    }
+  }
+}
+
+test "from anywhere, a cone falls to the ground, and keeps its slant unless that would clip it" {
+  for y in 0..picture.height {
+    for x in 0..picture.width {
+      if not is_unclipped(Point { x, y }) { continue }
+
+      var dropped = Cones.new()
+      for _ in 0..3 {
+        dropped.nest()
+        dropped.drop_outer(Point { x, y })
+      }
+
+      for _ in y..33 {
+        before = dropped.on_ground
+        dropped.fall()
+        for i, slant in [-1, 0, 1] {
+          drift = if is_unclipped(before[i].moved(slant, 1)) { slant } else { 0 }
+          expect dropped.on_ground[i] == before[i].moved(drift, 1)
+        }
+      }
+    }
+  }
 }
