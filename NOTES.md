@@ -1,8 +1,7 @@
 # Notes
 
 ## Open questions
-- May a dropped cone leave the picture? One that falls from the top front station, upside down, can
-  drift past the right edge. It's still counted as on the ground.
+None.
 
 ## Rules that must always hold
 1. **Customers don't cheat.** A hand reaches using only what its owner saw at least one reaction
@@ -21,6 +20,7 @@
    catch and take-back scores.
 8. **The takings stay up.** They're on the screen for two seconds before any key can start another
    day.
+9. **Every cone on the ground is inside the picture,** all of it, as it falls and where it lies.
 
 ## Other rules
 - A customer only lunges at a cone that they've seen hold still. They don't reach for a bare scoop,
@@ -42,6 +42,8 @@
   direction in which the cone went farthest. It's a Somersault if the cone has turned at all from
   how the customer saw it, and a False promise only if they saw it held out, upright and at rest.
 - A cone that's twisted off while it's above the scoop, even at a slant, is always a Dunce cap.
+- Dropped cones fall at different slants, and may overlap. One that reaches a side of the picture
+  drops straight down from there.
 - A trick is fresh again for each new customer. Their favorite is chosen at random.
 - An annoyed customer storms off, with no tip, when their delight is gone and three seconds have
   passed. The cones on the paddle go back in the stack.

@@ -63,14 +63,14 @@ pub fn Cones.take_back(edit self) {
 }
 
 pub fn Cones.drop_outer(edit self, from: Point) {
-  require @on_paddle > 0 and from.is_on_stage()
+  require @on_paddle > 0 and fits_in_picture(from)
 
   @on_paddle -= 1
   @on_ground.push(from)
 }
 
 pub fn Cones.drop_from_hand(edit self, from: Point) {
-  require @in_hand > 0 and from.is_on_stage()
+  require @in_hand > 0 and fits_in_picture(from)
 
   @in_hand -= 1
   @on_ground.push(from)
@@ -87,9 +87,14 @@ pub fn Cones.return_to_stack(edit self) {
   @on_paddle = 0
 }
 
-// One tick passes. Cones fall at different slants, so that they don't land in one heap.
+// One tick passes. Cones fall at different slants, so that they don't land in one heap. At the side
+// of the picture they drop straight down.
 pub fn Cones.fall(edit self) {
   for i in 0..@on_ground.size {
-    if @on_ground[i].y < ground_y { @on_ground[i] = @on_ground[i].moved(i % 3 - 1, 1) }
+    at = @on_ground[i]
+    if at.y < ground_y {
+      slanted = at.moved(i % 3 - 1, 1)
+      @on_ground[i] = if fits_in_picture(slanted) { slanted } else { at.moved(0, 1) }
+    }
   }
 }

@@ -1,7 +1,7 @@
 // One customer's time at the stall, where the paddle and the hand meet.
 part visit_terms
 
-import ./cones { Cones, max_nested }
+import ./cones { Cones, fits_in_picture, max_nested }
 import ./customers { Customer, Purse }
 import ./hand { Hand, Sight, closed_ticks }
 import ./mood { Mood, is_moved_by }

@@ -10,7 +10,7 @@ part of visit
 pub spec fn Visit.is_sound(self) -> Bool {
   is_holding = @cones.in_hand > 0 or @is_napkin_in_hand
   @reach.delay == @customer.delay
-    and has_reach_on_stage(self)
+    and has_reach_in_picture(self)
     and @cones.in_hand <= 1
     and (not is_holding or ticks_closed(@reach.hand) > 0)
     and (@napkin is not :wrapped or @cones.on_paddle > 0)
@@ -24,16 +24,16 @@ pub spec fn Visit.is_sound(self) -> Bool {
     }
 }
 
-// The hand is on the stage, and so is everything that it will go for.
-spec fn has_reach_on_stage(visit: Visit) -> Bool {
-  visit.reach.hand.at.is_on_stage()
-    and is_seen_on_stage(visit.reach.hand.target)
-    and every seen in visit.reach.pending { is_seen_on_stage(seen) }
+// There's room to drop a cone where the hand is, and at everything that it will go for.
+spec fn has_reach_in_picture(visit: Visit) -> Bool {
+  fits_in_picture(visit.reach.hand.at)
+    and is_seen_in_picture(visit.reach.hand.target)
+    and every seen in visit.reach.pending { is_seen_in_picture(seen) }
 }
 
-spec fn is_seen_on_stage(seen: Sight?) -> Bool {
+spec fn is_seen_in_picture(seen: Sight?) -> Bool {
   if seen is some(sight) {
-    sight.tip.is_on_stage() and sight.grip.is_on_stage() and sight.grip.x <= 55
+    sight.tip.is_on_stage() and fits_in_picture(sight.grip) and sight.grip.x <= 55
   }
 }
 
