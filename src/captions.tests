@@ -122,3 +122,18 @@ test "the advice never names a key that can't help, as the cones run out" (seed:
     day.tick()
   }
 }
+
+test "a miss during an offer gets no banner or remark, and isn't on the receipt" {
+  var day = Day.new(1)
+  day.begin_teasing()
+  while cue(day.visit) != :dodge { day.tick() }
+  day.play(:offer)
+  var has_missed = false
+  while day.phase is :teasing {
+    expect banner(day.visit) is none and remark(day) is none
+    if day.visit.reach.hand.pose is :closed(_) { has_missed = true }
+    day.tick()
+  }
+
+  expect has_missed and day.receipts[0].different_tricks == 0 and day.tips() == 4
+}

@@ -112,7 +112,7 @@ pub fn Visit.play(edit self, move: Move) {
       and @cones_wanted == old @cones_wanted
   }
 
-  // After a twist, it takes a swing, a flip or an offer to allow a take-back, and any of them will.
+  // After a twist, it takes a swing, a flip or an offer to allow a pick-up, and any of them will.
   claim if @ending is none and not @is_held() {
     @paddle.is_recoiling
       == ((old @paddle).is_recoiling and move is :twist | :fetch_cone | :fetch_napkin)
@@ -153,16 +153,23 @@ pub fn Visit.tick(edit self) {
   }
 
   // **A trick is something that happened to the hand.** Each miss, twisted catch and take-back
-  // scores once, and nothing else does.
-  claim match felt(old self, self) {
+  // scores once unless an offer stands, and nothing else does.
+  claim if felt(old self, self) is some(touch) { shows_outcome(touch, old self, self) }
+  claim match scored(old self, self) {
     some(touch) => @mood.tricks == (old @mood).tricks + [recognize(touch)]
-      and shows_outcome(touch, old self, self)
     none => @mood.tricks == (old @mood).tricks
+  }
+
+  // **Serving isn't a trick.** Whatever happens to the hand, an offer that stands is neither fined
+  // nor paid for, and there's nothing new to remark on.
+  claim if old @ending is none and @paddle.is_offered {
+    @mood == mood_after(old @mood, none)
+      and @reaction == (old @reaction).map(last => Reaction { ..last, age: last.age + 1 })
   }
 
   // **Fresh tricks build delight, and repeats wear it down.** Without one, delight holds while
   // there's patience left, and never rises.
-  claim match felt(old self, self) {
+  claim match scored(old self, self) {
     some(touch) => is_moved_by(recognize(touch), old @mood, @mood)
     none => @mood.delight == (old @mood).delight
       or (@mood.patience < 0 and @mood.delight == (old @mood).delight - 1)
@@ -170,7 +177,7 @@ pub fn Visit.tick(edit self) {
 
   // The mood changes by one tick of waiting and that trick, and by nothing else.
   claim if old @ending is none {
-    @mood == mood_after(old @mood, felt(old self, self))
+    @mood == mood_after(old @mood, scored(old self, self))
       and @mood.patience == (old @mood).patience - 1
   }
 
@@ -180,7 +187,7 @@ pub fn Visit.tick(edit self) {
 
   // A twist that works sends the paddle back from the hand, and withdraws any offer. A tick does
   // nothing else to an offer, or to where the paddle is headed. So only a key can end the recoil,
-  // and allow a take-back.
+  // and allow a pick-up.
   claim if felt(old self, self) is some(:napkin | :cone(_, _)) {
     4 <= @paddle.tip.x - @paddle.station().x <= 14
       and @paddle.is_recoiling
@@ -212,7 +219,9 @@ pub fn Visit.tick(edit self) {
   touch = @feel()
   @unwind_twist()
   @mood.wait()
-  if touch is some(felt) {
+
+  // A twist that worked has withdrawn any offer by now.
+  if touch is some(felt) and not @paddle.is_offered {
     @react(recognize(felt))
   } else if @due_ending() is some(ending) {
     @end(ending)

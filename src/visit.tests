@@ -55,13 +55,18 @@ test "a flip that the customer has only begun to see is still a Somersault" {
   expect visit.mood.tricks == [:somersault]
 }
 
-test "an offer that's never withdrawn isn't a False promise, though the cone was still turning" {
+test "an offer that's seen while the cone is still turning isn't a False promise" {
   var visit = visit_with(:keeper, 1)
   for move in [Move.swing(:forward), :flip] { visit.play(move) }
   wait_until(edit visit, now => now.reach.hand.pose is :lunging(10))
   visit.play(:offer)
+  wait(edit visit, 9)
+  var withdrawn = copy visit
+  withdrawn.play(:swing(:forward))
+  withdrawn.tick()
+  expect withdrawn.mood.tricks == [:somersault]
   finish(edit visit)
-  expect visit.mood.tricks == [:somersault] and visit.ending == :served
+  expect visit.mood.tricks.is_empty() and visit.ending == :served
 }
 
 test "a cone that's caught as it starts to turn is named for the way up that it is" {
@@ -82,9 +87,8 @@ fn dodges_by(move: Move) -> List<Trick> {
     :swing(:back) => [:reel_in, :ding_dong]
     :swing(:forward) => [:nose_tickler]
     :flip => [:somersault]
-    :twist => []
+    :twist | :offer => []
     :fetch_cone | :fetch_napkin => [:sky_high, :limbo, :reel_in, :nose_tickler, :ding_dong]
-    :offer => [:sky_high, :limbo, :nose_tickler, :somersault]
   }
 }
 
@@ -357,6 +361,121 @@ test "the visit ends when the day's last cone is dropped" {
   expect visit.ending is none
   finish(edit visit)
   expect visit.ending == :out_of_cones and visit.tip() == 0
+}
+
+// Makes the move as soon as Granny's next lunge begins, which is when the screen says NOW!.
+fn at_now(edit visit: Visit, move: Move) {
+  wait_until(edit visit, now => now.reach.hand.pose is :lunging(10))
+  visit.play(move)
+}
+
+fn let_miss(edit visit: Visit) {
+  wait_until(edit visit, now => now.reach.hand.pose is :snapping)
+  expect not visit.is_held() and visit.ending is none
+}
+
+fn expect_served(edit visit: Visit, delight: Int, tip: Int, tricks: [Trick]) {
+  finish(edit visit)
+  expect visit.ending == :served and visit.mood.tricks == tricks
+  expect visit.mood.delight == delight and visit.tip() == tip
+}
+
+test "a miss during an offer isn't paid for" {
+  var visit = visit_with(:granny, 2)
+  at_now(edit visit, :offer)
+  let_miss(edit visit)
+  expect visit.reaction is none
+  visit.tick()
+  wait_until(edit visit, now => now.reach.hand.pose is :snapping)
+  expect visit.has_scoop()
+  expect_served(edit visit, delight: 10, tip: 4, tricks: [])
+}
+
+test "a miss during an offer isn't fined as a repeat" {
+  var visit = visit_with(:granny, 2)
+  at_now(edit visit, :swing(:forward))
+  let_miss(edit visit)
+  expect visit.mood.delight == 20
+  visit.play(:swing(:back))
+  at_now(edit visit, :offer)
+  let_miss(edit visit)
+  expect_served(edit visit, delight: 20, tip: 8, tricks: [:nose_tickler])
+}
+
+test "a miss during an offer leaves its trick fresh" {
+  var visit = visit_with(:granny, 2)
+  at_now(edit visit, :offer)
+  let_miss(edit visit)
+  visit.play(:swing(:back))
+  at_now(edit visit, :swing(:forward))
+  let_miss(edit visit)
+  visit.play(:offer)
+  expect_served(edit visit, delight: 20, tip: 8, tricks: [:nose_tickler])
+}
+
+test "an offer picks up the empty cone, but isn't a Take-back" {
+  var visit = visit_with(:granny, 2)
+  visit.play(:swing(:forward))
+  twist_free(edit visit)
+  expect visit.mood.delight == 22
+  visit.play(:swing(:forward))
+  wait_until(edit visit, now => now.cones.in_hand == 0)
+  expect visit.mood.delight == 38
+  twist_free(edit visit)
+  wait_until(edit visit, now => now.paddle.tip == now.paddle.station())
+  expect visit.mood.delight == 33 and visit.cones.in_hand == 1
+  visit.play(:offer)
+  expect_served(edit visit, delight: 33, tip: 13, tricks: [:empty_cone, :take_back, :empty_cone])
+  expect visit.cones.served == 2
+}
+
+test "an offer that they've seen is a False promise if it's withdrawn before the miss" {
+  var visit = visit_with(:granny, 2)
+  visit.play(:offer)
+  at_now(edit visit, :swing(:up))
+  let_miss(edit visit)
+  visit.play(:offer)
+  expect_served(edit visit, delight: 24, tip: 9, tricks: [:false_promise])
+}
+
+test "an offer that's withdrawn before they see it scores as a plain dodge" {
+  var visit = visit_with(:granny, 2)
+  at_now(edit visit, :offer)
+  visit.tick()
+  visit.play(:swing(:up))
+  let_miss(edit visit)
+  visit.play(:offer)
+  expect_served(edit visit, delight: 20, tip: 8, tricks: [:nose_tickler])
+}
+
+test "a dodge scores nothing if an offer is made before the hand closes" {
+  var visit = visit_with(:granny, 2)
+  at_now(edit visit, :swing(:up))
+  wait(edit visit, each(0..10))
+  visit.play(:offer)
+  let_miss(edit visit)
+  expect_served(edit visit, delight: 10, tip: 4, tricks: [])
+}
+
+// Keeps Granny waiting, and then tempts her so that her hand closes when she has this much
+// patience.
+fn reaching_at(patience: Int) -> Visit {
+  var visit = visit_with(:granny, 2)
+  for _ in 0..2 { visit.play(:swing(:back)) }
+  wait(edit visit, 100)
+  var trial = copy visit
+  trial.play(:swing(:forward))
+  wait(edit visit, visit.mood.patience - patience - ticks_to_catch(trial))
+  visit.play(:swing(:forward))
+  visit
+}
+
+test "a trick keeps a customer from storming off, but a miss during an offer doesn't" {
+  var visit = reaching_at(-75), tricked = copy visit
+  dodge(edit visit, [:offer])
+  expect visit.reach.hand.pose is :snapping and visit.ending == :stormed_off
+  dodge(edit tricked, [:swing(:forward)])
+  expect tricked.mood.tricks == [:nose_tickler] and tricked.ending is none
 }
 
 const every_move: List<Move> = [

@@ -101,7 +101,14 @@ spec fn felt(before: Visit, after: Visit) -> Touch? {
   if is_still_in_hand and before.cones.on_paddle < 3 and is_swung_in { :cone_taken } else { none }
 }
 
-// The hand is left with just what the trick says, and the paddle is free.
+// What the hand felt, if that counts as a trick. An offer spoils any but a twist, which withdraws
+// it.
+spec fn scored(before: Visit, after: Visit) -> Touch? {
+  touch = felt(before, after)
+  if before.paddle.is_offered and touch is some(:air(_, _) | :cone_taken) { none } else { touch }
+}
+
+// The hand is left with just what it felt, and the paddle is free.
 spec fn shows_outcome(touch: Touch, before: Visit, after: Visit) -> Bool {
   (was, now) = (before.cones, after.cones)
   after.tug is none and match touch {
@@ -111,8 +118,10 @@ spec fn shows_outcome(touch: Touch, before: Visit, after: Visit) -> Bool {
       and now.on_paddle == was.on_paddle
       and now.in_hand == 0
     :cone(_, _) => now.in_hand == 1 and now.on_paddle == was.on_paddle - 1
-    // A twist that runs out on the same tick may drop the cone again.
-    :cone_taken => now.in_hand == 0 and (now.on_paddle == was.on_paddle + 1 or before.twist == 1)
+    // A twist that runs out on the same tick may drop the cone again. If an offer picks it up as
+    // they storm off, it goes back in the stack.
+    :cone_taken => now.in_hand == 0
+      and (now.on_paddle == was.on_paddle + 1 or before.twist == 1 or after.ending == :stormed_off)
   }
 }
 
@@ -125,7 +134,8 @@ spec fn has_moved_cones_fairly(before: Visit, after: Visit) -> Bool {
   fetched = Int(has_fetched_cone(before, after))
   peeled = Int(touch is some(:cone(_, _)))
   taken_back = Int(touch is some(:cone_taken))
-  let_go = if is_over or after.reach.hand.pose is not :closed(_) { was.in_hand } else { 0 }
+  is_open = is_over or after.reach.hand.pose is not :closed(_)
+  let_go = if is_open { was.in_hand - taken_back } else { 0 }
   nested = was.on_paddle + fetched + taken_back
 
   // A napkin comes off before any cone, and the last cone only comes off in a hand.
@@ -163,7 +173,7 @@ spec fn tug_for(before: Visit, after: Visit) -> Int? {
 
 // How the visit ends on this tick, if it does. Nobody leaves in the middle of a trick.
 spec fn ending_for(before: Visit, after: Visit) -> Ending? {
-  if felt(before, after) is not none { return none }
+  if scored(before, after) is not none { return none }
   if has_hold(before, after) {
     if before.paddle.is_offered { return :served }
     return if before.tug == 1 { :snatched } else { none }
