@@ -46,15 +46,23 @@ pub fn App.obey(edit self, command: Command) {
   claim never panics
   claim terminates
 
+  // **The takings stay up.** Until Enter begins another day, a key leaves no mark on this one, so
+  // it can't hurry them or be remembered. Only a tick brings them up.
+  claim if (old @day).phase is :closed(_) {
+    begins_day(old self, command) or identical(@day, old @day)
+  } else {
+    @day.phase is not :closed(_)
+  }
+
   // A day's tips are weighed against the best as the next day begins, and at no other time.
-  claim if old @screen is :playing and (old @day).phase is :closed and command is :proceed {
+  claim if begins_day(old self, command) {
     @best == max(old @best else 0, (old @day).tips()) and @day.receipts.is_empty()
   } else {
     @best == old @best and @day.receipts == (old @day).receipts
   }
 
   // Short of beginning another day, no key scores, or moves the hand or a cone.
-  claim if (old @day).phase is not :closed {
+  claim if (old @day).phase is not :closed(_) {
     (before, after) = ((old @day).visit, @day.visit)
     after.mood == before.mood and after.reach == before.reach and after.cones == before.cones
   }
@@ -77,12 +85,17 @@ pub fn App.obey(edit self, command: Command) {
   }
 }
 
+// It takes Enter, with no pause to end, once the takings have been up for two seconds.
+spec fn begins_day(app: App, command: Command) -> Bool {
+  command is :proceed and app.screen is :playing and app.day.phase is :closed(ticks) and ticks >= 50
+}
+
 fn App.proceed(edit self) {
   match @day.phase {
     :greeting(_) => @day.begin_teasing()
     :teasing => @day.play(:offer)
     :farewell(_) => {}
-    :closed => {
+    :closed(_) => if @day.is_over() {
       @best = max(@best else 0, @day.tips())
       @day = Day.new(@rng.below(Int.max_value()))
     }

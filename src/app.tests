@@ -10,7 +10,7 @@ test "a new day keeps the best score" {
 
 // Plays a day to its end and begins the next. Scoops that aren't served get snatched.
 fn App.play_day(edit self, is_serving: Bool) {
-  while @day.phase is not :closed {
+  while not @day.is_over() {
     if is_serving or @day.phase is :greeting(_) { @obey(:proceed) }
     @tick()
   }

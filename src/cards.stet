@@ -19,7 +19,7 @@ const introduction = [
   "Serve before their patience runs out!",
 ]
 
-fn draw_card(edit frame: Frame, left: Int, top: Int, size: (Size, Size), title: Str, prompt: Str) {
+fn draw_card(edit frame: Frame, left: Int, top: Int, size: (Size, Size), title: Str, prompt: Str?) {
   (width, height) = size
   frame.put(left, top, "╭{"─".repeat(width - 2)}╮", faint)
   for row in 1..height - 1 {
@@ -28,7 +28,9 @@ fn draw_card(edit frame: Frame, left: Int, top: Int, size: (Size, Size), title: 
 
   frame.put(left, top + height - 1, "╰{"─".repeat(width - 2)}╯", faint)
   frame.put(left + 2, top, " {title} ", gold)
-  put_right(edit frame, left + width - 2, top + height - 1, " {prompt} ", pink)
+  if prompt is some(text) {
+    put_right(edit frame, left + width - 2, top + height - 1, " {text} ", pink)
+  }
 }
 
 pub fn draw_title(edit frame: Frame) {
@@ -64,7 +66,8 @@ table rank(tips: Int) -> Str {
 }
 
 pub fn draw_takings(edit frame: Frame, day: Day, best: Int?) {
-  draw_card(edit frame, 25, 4, (54, 14), "CLOSING TIME", "Enter for another day")
+  prompt: Str? = if day.is_over() { "Enter for another day" } else { none }
+  draw_card(edit frame, 25, 4, (54, 14), "CLOSING TIME", prompt)
   for row, customer in Customer.all {
     frame.put(28, 6 + row, customer.title, plain)
     if day.receipts.get(row) is some(receipt) {

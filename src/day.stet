@@ -7,13 +7,14 @@ import ./visit { Ending, Move, Visit, longest_visit }
 
 pub const arrival_ticks = 20
 pub const farewell_ticks = 75
+const takings_ticks = 50
 
 // The numbers are the ticks that have passed in that phase.
 pub type Phase =
   | greeting(Size)  // waits for the player to begin
   | teasing
   | farewell(Size)
-  | closed
+  | closed(Size)  // shows the takings
 
 pub data Receipt { customer: Customer, ending: Ending, different_tricks: Size, tip: Purse }
 
@@ -46,7 +47,7 @@ pub type Day {
 
   // Nobody is called up without a cone, or turned away while there's one left.
   claim if @phase is :greeting(_) { @visit.cones.on_paddle > 0 }
-  claim if @phase is :closed {
+  claim if @phase is :closed(_) {
     @receipts.size == Customer.all.size or @visit.cones.in_stack == 0
   }
 
@@ -78,6 +79,9 @@ pub fn customers_after(customer: Customer) -> Int { Customer.all.size - 1 - Int(
 
 pub fn Day.tips(self) -> Int { @receipts.sum(receipt => receipt.tip) }
 
+// The takings have been up for long enough that another day may begin.
+pub fn Day.is_over(self) -> Bool { @phase is :closed(ticks) and ticks >= takings_ticks }
+
 pub fn Day.begin_teasing(edit self) {
   if @phase is :greeting(_) { @phase = :teasing }
 }
@@ -99,6 +103,14 @@ pub fn Day.tick(edit self) {
       and @visit.mood.patience == @visit.customer.patience
   }
 
+  // The takings' two seconds start from nothing, however the stall closes, and pass a tick at a
+  // time.
+  claim if old @phase is :closed(before) {
+    @phase is :closed(ticks) and ticks == min(before + 1, 50)
+  } else if @phase is :closed(ticks) {
+    ticks == 0
+  }
+
   match @phase {
     :greeting(ticks) => @phase = :greeting(min(ticks + 1, arrival_ticks))
     :teasing => {
@@ -113,7 +125,7 @@ pub fn Day.tick(edit self) {
       @phase = :farewell(ticks + 1)
     }
     :farewell(_) => @call_next()
-    :closed => {}
+    :closed(ticks) => @phase = :closed(min(ticks + 1, takings_ticks))
   }
 }
 
@@ -136,7 +148,7 @@ fn Day.call_next(edit self) {
     @visit = welcome(next, @visit.cones, edit @rng)
     @phase = :greeting(0)
   } else {
-    @phase = :closed
+    @phase = :closed(0)
   }
 }
 
@@ -166,7 +178,7 @@ pub fn customer_leaves(start: Day, moves_by_tick: [List<Move>]) -> Bool {
 }
 
 fn has_moved_on(start: Day, day: Day) -> Bool {
-  day.phase is :closed
+  day.phase is :closed(_)
     or Int(day.visit.customer) == Int(start.visit.customer) + 1 and day.phase is :greeting(_)
 }
 
@@ -179,7 +191,7 @@ spec fn ticks_left(visit: Visit, phase: Phase) -> Int {
   match phase {
     :greeting(_) | :teasing => visit.ticks_left() + farewell_ticks + 1
     :farewell(ticks) => max(farewell_ticks - ticks, 0) + 1
-    :closed => 0
+    :closed(_) => 0
   }
 }
 

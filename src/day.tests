@@ -2,7 +2,7 @@
 fn play_day(seed: Int, player: fn(Visit) -> List<Move>) -> Day {
   var day = Day.new(seed)
   for _ in 0..20_000 {
-    if day.phase is :closed { return day }
+    if day.phase is :closed(_) { return day }
     day.begin_teasing()
     for move in player(day.visit) { day.play(move) }
     day.tick()

@@ -45,7 +45,7 @@ pub fn draw(edit frame: Frame, day: Day, has_captions: Bool) {
   draw_heading(edit frame, day)
   draw_meters(edit frame, day.visit)
   draw_tricks(edit frame, day.visit.mood)
-  if has_captions and day.phase is not :closed { draw_captions(edit frame, day) }
+  if has_captions and day.phase is not :closed(_) { draw_captions(edit frame, day) }
 
   frame.put(0, keys_row, "", plain)
   for (key, action) in keys {

@@ -27,7 +27,7 @@ pub fn paint(day: Day) -> Picture {
   visit = day.visit
   var picture = Picture.new(at => art.backdrop(at))
   paint_stall(edit picture, visit)
-  if day.phase is not :closed { paint_customer(edit picture, day) }
+  if day.phase is not :closed(_) { paint_customer(edit picture, day) }
   for at in visit.cones.on_ground { picture.stamp(at.moved(-2, 0), art.fallen_cone, ink_of) }
 
   // Where the customer believes the cone is.
@@ -38,7 +38,7 @@ pub fn paint(day: Day) -> Picture {
   }
 
   paint_paddle(edit picture, visit)
-  if day.phase is not :closed { paint_hand(edit picture, day) }
+  if day.phase is not :closed(_) { paint_hand(edit picture, day) }
   picture
 }
 
@@ -107,7 +107,7 @@ fn stroll(day: Day) -> Int {
   match day.phase {
     :greeting(ticks) => arrival_ticks - ticks
     :farewell(ticks) => max(ticks - (farewell_ticks - arrival_ticks), 0)
-    :teasing | :closed => 0
+    :teasing | :closed(_) => 0
   }
 }
 

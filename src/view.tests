@@ -183,7 +183,7 @@ test "a pause lists the tricks, and nothing moves during it" {
 
 test "the day ends with its takings, and another can begin" {
   var player = at_the_stall()
-  while player.state.day.phase is not :closed {
+  while player.state.day.phase is not :closed(_) {
     player.state.obey(:proceed)
     player.state.tick()
   }
@@ -191,6 +191,7 @@ test "the day ends with its takings, and another can begin" {
   screen = player.screen()
   expect screen.contains("Kemal the banker    served        0 tricks   ₺10")
   expect screen.contains("CLOSING TIME") and screen.contains("₺41")
+  player.wait(50)
   player.press("\r")
   expect player.screen().contains("Tip jar ₺0") and player.screen().contains("stack 18")
 }
@@ -230,7 +231,7 @@ test "the counts and the meters follow the play" {
 
 test "the takings say how each visit ended, who missed out, and the best day before" {
   var player = at_the_stall()
-  player.skip_until(_ => [:proceed], now => now.day.phase is :closed)
+  player.skip_until(_ => [:proceed], now => now.day.is_over())
   player.press("\r")
   player.skip_until(
     visit => match visit.customer {
@@ -239,7 +240,7 @@ test "the takings say how each visit ended, who missed out, and the best day bef
       :child => [:move(:swing(:back))]
       else => [:move(:fetch_cone), :move(:twist)]
     },
-    now => now.day.phase is :closed,
+    now => now.day.phase is :closed(_),
   )
 
   screen = player.screen()
@@ -252,11 +253,89 @@ test "the takings say how each visit ended, who missed out, and the best day bef
   expect screen.contains("Tips                best before: ₺41          ₺7")
 }
 
+// A player whose last customer has begun to leave. The stall closes early if they waste the cones.
+fn at_last_farewell(closes_early: Bool) -> Player {
+  var player = at_the_stall()
+  player.skip_until(
+    _ => if closes_early { [:move(:fetch_cone), :move(:twist)] } else { [:proceed] },
+    now => now.day.receipts.size == Customer.all.size or now.day.visit.ending == :out_of_cones,
+  )
+
+  expect (player.state.day.receipts.size < Customer.all.size) == closes_early
+  player
+}
+
+fn at_the_takings(closes_early: Bool) -> Player {
+  var player = at_last_farewell(closes_early)
+  player.skip_until(_ => [], now => now.day.phase is :closed(_))
+  player
+}
+
+// Presses the keys before each tick, and expects the takings to get their prompt after the last.
+fn Player.expect_prompt_after(edit self, ticks: Int, keys: Str) {
+  for _ in 0..ticks {
+    @press(keys)
+    screen = @screen()
+    expect screen.contains("CLOSING TIME") and screen.contains("╰{"─".repeat(52)}╯")
+    expect not screen.contains("another day")
+    @wait(1)
+  }
+
+  expect @screen().contains("Enter for another day")
+}
+
+test "the takings stay up for two seconds, and no Enter before then is remembered" {
+  var player = at_last_farewell(closes_early: each(false, true))
+  while not player.screen().contains("CLOSING TIME") {
+    player.press("\r")
+    player.wait(1)
+  }
+
+  player.expect_prompt_after(50, keys: "\r")
+  for _ in 0..5000 { player.state.tick() }
+  expect player.screen().contains("Enter for another day")
+}
+
+test "Enter starts another day as soon as the prompt shows" {
+  var player = at_the_takings(closes_early: each(false, true))
+  player.expect_prompt_after(50, keys: "wf cn\r")
+  player.press("\r")
+  expect player.screen().contains("Be gentle, dear.")
+}
+
+test "a pause doesn't count toward the takings' two seconds, and Enter only ends it" {
+  var player = at_the_takings(closes_early: each(false, true))
+  player.wait(25)
+  player.press("p")
+  player.wait(250)
+  expect player.screen().contains("PAUSED")
+  player.press("\r")
+  player.expect_prompt_after(25, keys: "")
+  player.press("p\r")
+  expect player.screen().contains("Enter for another day")
+}
+
+test "time in a window that's too small doesn't count toward the takings' two seconds" {
+  var player = at_the_takings(closes_early: each(false, true))
+  player.wait(25)
+  player.session.resize((79, 24))
+  expect player.screen().contains("at least 80 by 24")
+  player.wait(250)
+  player.session.resize((80, 24))
+  player.expect_prompt_after(25, keys: "\r")
+}
+
+test "Q quits as soon as the takings are up" {
+  var player = at_the_takings(closes_early: each(false, true))
+  player.press("q")
+  expect player.session.has_quit()
+}
+
 test "a whole day of random keys can be played and drawn" (seed: u32) {
   set_time_limit(120s)
   var player = at_the_stall(), rng = random.new(seed)
   keys = ["w", "s", "a", "d", "d", "f", " ", " ", "c", "n", "p", "\r"]
-  while player.state.day.phase is not :closed {
+  while player.state.day.phase is not :closed(_) {
     player.press(keys[rng.below(keys.size)])
     for _ in 0..rng.below(40) { player.state.tick() }
   }
