@@ -25,7 +25,10 @@ soon and they see it. The pale ghost is where they think the cone is. Or let the
 
 Fresh tricks build delight, their favorite (♥) counts double, and each repeat costs more than the
 last. The tip follows their delight when they get the scoop. It's halved if they snatch it, and
-drains away once their patience has run out, so leave about three seconds for serving.
+drains away once their patience has run out, so leave about three seconds for serving. No trick
+scores while your offer stands, so a fumbled handover is neither fined nor paid for.
+
+The day ends with its takings. After two seconds, Enter starts another.
 
 ## What's proved
 The proofs cover the rules, for every order of moves and ticks, and they count time in ticks. That a
@@ -36,17 +39,24 @@ tick takes 40 ms, that each key makes its move, and what's drawn are only tested
   cone, and then stays put for longer than that delay (src/reach.stet, src/hand.stet and
   `Visit.tick`). How it moves on the way there, and that it does get there, are only tested.
 - **A trick is something that happened to the hand.** Every miss, every catch that's twisted out of,
-  and every cone that's plucked back scores one trick. Nothing else does, and no key scores by
-  itself, though any move can cause a miss, even Enter. A miss is named from where the scoop and the
-  cone went, in the order that NOTES.md gives, and a catch by what the hand was left with. A twist
-  that works sends the paddle back, and no Take-back follows without a swing, a flip or an offer
+  and every cone that's plucked back scores one trick, unless an offer stands. Nothing else does,
+  and no key scores by itself. A miss is named from where the scoop and the cone went, in the order
+  that NOTES.md gives, and a catch by what the hand was left with. A twist that works sends the
+  paddle back, and the cone isn't picked up again without a swing, a flip or an offer
   (src/visit.stet and src/tricks.stet). Where a swing or a flip takes the paddle, and fetching a
   napkin, are only tested.
+- **Serving isn't a trick.** While an offer stands, a miss or a pick-up leaves the customer's
+  delight, patience and list of tricks just as waiting would, and doesn't keep them from storming
+  off. A twist that works withdraws the offer, and scores (src/visit.stet). That the banner, the
+  remarks and the receipt leave such a miss out is only tested.
 - **No cone appears or vanishes.** The cones on the paddle, in hands, in the stack and on the ground
   always add up to twenty. Each tick of a visit moves just the cones that the play calls for, and
   none comes back from the ground or from a served customer until the next day (src/cones.stet,
   src/visit.stet and src/day.stet).
-- **Fresh tricks build delight, and repeats wear it down,** unless it's already full or gone. The
+- **Every cone on the ground is inside the picture,** with room for six pixels by three, as it falls
+  and where it lies (src/cones.stet). That it's drawn in just that room, and the path that it falls
+  by, are only tested.
+ delight, and repeats wear it down,** unless it's already full or gone. The
   favorite counts double, and each repeat of a trick costs five points more than the last. Without a
   trick, delight never rises, and it holds while there's patience left (src/mood.stet and
   `Visit.tick`). Each trick's worth, and how fast delight drains, are only tested.
@@ -61,6 +71,9 @@ tick takes 40 ms, that each key makes its move, and what's drawn are only tested
   customer has come or the stall has closed within two minutes of play, not counting pauses. No
   command or tick can make the rules panic or hang (src/day.stet and src/app.stet). A panic in the
   drawing isn't ruled out.
+- **The takings stay up.** However the stall closes, no key starts another day, or is remembered for
+  that, until 50 ticks have passed outside a pause. From then on Enter starts one, unless it's
+  ending a pause (src/day.stet and src/app.stet). When the prompt shows is only tested.
 - The best day's tips are never lowered, and each day's are weighed against them as the next begins
   (src/app.stet). Adding up a day's receipts is only tested.
 
