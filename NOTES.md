@@ -21,6 +21,13 @@ None.
 8. **The takings stay up.** They're on the screen for two seconds before any key can start another
    day.
 9. **Every cone on the ground is inside the picture,** all of it, as it falls and where it lies.
+10. **A customer is changed only by the turns that they watched as next in line.** A trick that
+    scored in one is worth half to them. Their delight starts at 10, plus a fifth, rounded down, of
+    the final delight of each customer whom they watched being served. Their patience starts a tick
+    shorter for every ten ticks of teasing, added up and then rounded down, and 75 shorter at most.
+11. **Everyone gets exactly one turn a day,** unless the cones run out, and nobody is sent back for
+    two turns.
+12. **Pressing Tab twice leaves the game as it was.**
 
 ## Other rules
 - A customer only lunges at a cone that they've seen hold still. They don't reach for a bare scoop,
@@ -31,7 +38,8 @@ None.
   been withdrawn. What matters is whether an offer stands at the moment of the miss or the pick-up.
 - During an offer, a hand that closes on air just misses, and an empty cone that the scoop meets in
   their hand is just picked up. Neither gets a banner or a remark, moves their delight, is ticked
-  off, counts on the receipt, makes a later trick a repeat, or keeps anyone from storming off.
+  off, counts on the receipt, makes a later trick a repeat, teaches the next in line anything, or
+  keeps anyone from storming off.
 - A key that can do nothing, such as C with a full paddle, leaves an offer standing.
 - A twist may come up to 200 ms before the catch. If no hand takes hold, the napkin or a spare cone
   falls off. The last cone only comes off in a hand.
@@ -44,11 +52,30 @@ None.
 - A cone that's twisted off while it's above the scoop, even at a slant, is always a Dunce cap.
 - Dropped cones fall at different slants, and may overlap. One that reaches a side of the picture
   drops straight down from there.
-- A trick is fresh again for each new customer. Their favorite is chosen at random.
+- A trick is fresh again for each new customer, even if they watched it. All six favorites are drawn
+  at random as a day begins, and a new day forgets all that anyone watched.
+- The first day's order is Granny, Todd, Elif, Kemal, Madame and Volkan. Any order can come up on a
+  later day.
+- Watching a snatch, or any other ending but serving, warms nobody up. Greetings, farewells, pauses
+  and a window that's too small cost the line no patience.
+- The patience meter is measured against a customer's full patience, so it can start short.
+- Tab only works while the game waits for Enter to begin a turn, and not for the last customer. It
+  costs nothing, moves no cone and draws no new favorite. Only the title card mentions it at any
+  other time.
+- Whoever has been sent back when the teasing begins insists on the next turn. They say why in
+  place of their greeting, whether or not Tab is pressed.
+- A watched trick's banner says that they'd seen it from the line, unless it's a repeat. The pause
+  card's worths already count the favorite's doubling and a watched trick's halving.
+- The advice suggests the favorite, then unwatched tricks, and then watched ones. While a hand holds
+  an empty cone, a fresh Take-back comes before them all, watched or not.
+- The next in line laughs at a fresh trick, and is bored by a repeat. They never hide the paddle,
+  the customer, a caption or a dropped cone.
+- "3/6" means the third turn. The takings list customers in the order of their turns, and then any
+  left in line without a cone.
 - An annoyed customer storms off, with no tip, when their delight is gone and three seconds have
   passed. The cones on the paddle go back in the stack.
-- A scoop starts in two cones, or in one if later customers need the rest. The customer gets all the
-  cones that are under it. Napkins never run out.
+- A scoop starts in two cones, or in one if those left in line need the rest. The customer gets all
+  the cones that are under it. Napkins never run out.
 - If no cone is left for a customer, the stall closes early.
 - For the first two seconds of the takings, even after an early closing, Enter doesn't start another
   day and isn't remembered, and its prompt is hidden. Time that's paused, or spent in a window
