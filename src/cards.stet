@@ -1,6 +1,5 @@
 // The cards that are laid over the stage: the title, the list of tricks and the day's takings.
 import extra/tui { Frame, Style }
-import ./customers { Customer }
 import ./day { Day }
 import ./hud { faint, gold, marked, pink, plain, put_right }
 import ./mood { Mood }
@@ -68,8 +67,8 @@ table rank(tips: Int) -> Str {
 pub fn draw_takings(edit frame: Frame, day: Day, best: Int?) {
   prompt: Str? = if day.is_over() { "Enter for another day" } else { none }
   draw_card(edit frame, 25, 4, (54, 14), "CLOSING TIME", prompt)
-  for row, customer in Customer.all {
-    frame.put(28, 6 + row, customer.title, plain)
+  for row, guest in day.line.guests {
+    frame.put(28, 6 + row, guest.customer.title, plain)
     if day.receipts.get(row) is some(receipt) {
       frame.put(48, 6 + row, outcome(receipt.ending), faint)
       put_right(

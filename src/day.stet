@@ -2,6 +2,7 @@
 import random
 import ./cones { Cones }
 import ./customers { Customer, Purse }
+import ./line { Line }
 import ./tricks { Trick }
 import ./visit { Ending, Move, Visit, longest_visit }
 
@@ -19,20 +20,20 @@ pub type Phase =
 pub data Receipt { customer: Customer, ending: Ending, different_tricks: Size, tip: Purse }
 
 pub type Day {
+  pub readonly line: Line,
   pub readonly visit: Visit,
   pub readonly phase: Phase = :greeting(0),
-  // One for each customer who has finished, in the order that they came.
+  // One for each customer who has finished, in the order of their turns.
   pub readonly receipts: List<Receipt> = [],
-  rng: random.Rng,
 }
   claim @visit.is_sound() and @visit.ticks_left() <= longest_visit
   claim has_small_counters(@visit, @phase)
   claim (@visit.ending is none) == (@phase is :greeting(_) | :teasing)
+  claim @visit.customer == @line.at_stall().customer
 
   // Nobody tips twice, or without their ice cream.
-  claim @receipts.size
-    == Int(@visit.customer) + if @phase is :greeting(_) | :teasing { 0 } else { 1 }
-  claim every i, receipt in @receipts { Int(receipt.customer) == i }
+  claim @receipts.size == @line.turn + if @phase is :greeting(_) | :teasing { 0 } else { 1 }
+  claim every i, receipt in @receipts { receipt.customer == @line.guests[i].customer }
   claim every receipt in @receipts { receipt.tip == 0 or receipt.ending is :served | :snatched }
 
   // The receipt of a visit that has ended is true to it, and no receipt is ever rewritten.
@@ -53,29 +54,29 @@ pub type Day {
 
 pub fn Day.new(seed: Int) -> Day {
   var rng = random.new(seed)
-  visit = welcome(Customer.all[0], Cones.new(), edit rng)
-  Day { visit, rng }
+  line = Line.new(Customer.all, edit rng)
+  Day { line, visit: welcome(line, Cones.new()) }
 }
 
-// The scoop starts in two cones, unless that would leave a later customer without one.
-fn welcome(customer: Customer, take cones: Cones, edit rng: random.Rng) -> Visit {
+// The scoop starts in two cones, unless that would leave someone in line without one.
+fn welcome(line: Line, take cones: Cones) -> Visit {
   proved require cones.in_hand == 0
 
-  claim result.is_sound() and result.ticks_left() <= longest_visit and result.customer == customer
+  claim result.is_sound() and result.ticks_left() <= longest_visit
+  claim result.customer == line.at_stall().customer
   claim result.cones.served == (old cones).served
     and result.cones.on_ground == (old cones).on_ground
 
   claim if (old cones).on_paddle == 0 and (old cones).in_stack > 0 {
-    can_spare_one = (old cones).in_stack - 2 >= 5 - Int(customer)
+    can_spare_one = (old cones).in_stack - 2 >= 5 - line.turn
     result.cones.on_paddle == if can_spare_one { 2 } else { 1 }
   }
 
   if cones.can_nest() { cones.nest() }
-  if cones.can_nest() and cones.in_stack > customers_after(customer) { cones.nest() }
-  Visit.new(customer, Trick.all[rng.below(Trick.all.size)], u8(rng.below(256)), cones)
+  if cones.can_nest() and cones.in_stack > line.waiting() { cones.nest() }
+  guest = line.at_stall()
+  Visit.new(guest.customer, guest.favorite, guest.rhythm, cones)
 }
-
-pub fn customers_after(customer: Customer) -> Int { Customer.all.size - 1 - Int(customer) }
 
 pub fn Day.tips(self) -> Int { @receipts.sum(receipt => receipt.tip) }
 
@@ -144,8 +145,9 @@ fn receipt_for(visit: Visit, ending: Ending) -> Receipt {
 fn Day.call_next(edit self) {
   require @phase is :farewell(_)
 
-  if Customer.all.get(Int(@visit.customer) + 1) is some(next) and @visit.cones.in_stack > 0 {
-    @visit = welcome(next, @visit.cones, edit @rng)
+  if @line.waiting() > 0 and @visit.cones.in_stack > 0 {
+    @line.advance()
+    @visit = welcome(@line, @visit.cones)
     @phase = :greeting(0)
   } else {
     @phase = :closed(0)
@@ -178,12 +180,11 @@ pub fn customer_leaves(start: Day, moves_by_tick: [List<Move>]) -> Bool {
 }
 
 fn has_moved_on(start: Day, day: Day) -> Bool {
-  day.phase is :closed(_)
-    or Int(day.visit.customer) == Int(start.visit.customer) + 1 and day.phase is :greeting(_)
+  day.phase is :closed(_) or day.line.turn == start.line.turn + 1 and day.phase is :greeting(_)
 }
 
 spec fn is_same_visit(start: Day, day: Day) -> Bool {
-  day.visit.customer == start.visit.customer and day.phase is :teasing | :farewell(_)
+  day.line.turn == start.line.turn and day.phase is :teasing | :farewell(_)
 }
 
 // At most this many ticks are left of the visit and its farewell.

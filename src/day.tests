@@ -42,8 +42,12 @@ test "a spare cone isn't nested if a later customer needs it" {
     cones.serve()
   }
 
-  expect welcome(:critic, cones, edit rng).cones.on_paddle == 1
-  expect welcome(:keeper, cones, edit rng).cones.on_paddle == 2
+  var line =
+    Line.new(if each(false, true) { Customer.all.reversed() } else { Customer.all }, edit rng)
+  for _ in 0..4 { line.advance() }
+  expect welcome(line, cones).cones.on_paddle == 1
+  line.advance()
+  expect welcome(line, cones).cones.on_paddle == 2
 }
 
 // Dodges in seven different ways, and serves the scoop after `limit` tricks.
@@ -106,4 +110,12 @@ test "a customer who's dodged, or kept out of reach, has gone in two minutes" {
   } else {
     List<Move>()
   }))
+}
+
+test "each customer comes with the favorite that was drawn as the day began" (seed: u8) {
+  drawn = Day.new(seed).line.guests
+  _ = play_day(seed, visit => {
+    expect visit.mood.favorite == drawn[Int(visit.customer)].favorite
+    [:offer]
+  })
 }

@@ -3,7 +3,7 @@ import extra/tui { Frame, Style }
 import ./app
 import ./captions
 import ./customers { Customer }
-import ./day { Day, customers_after }
+import ./day { Day }
 import ./mood { Mood, max_delight }
 import ./picture { Ink, ink_on }
 import ./scene
@@ -41,7 +41,7 @@ const keys = [
 pub fn draw(edit frame: Frame, day: Day, has_captions: Bool) {
   for row in 0..rows { frame.put(0, row, " ".repeat(columns), plain) }
   scene.paint(day).show(edit frame, stage_row)
-  draw_cone_counts(edit frame, day.visit)
+  draw_cone_counts(edit frame, day)
   draw_heading(edit frame, day)
   draw_meters(edit frame, day.visit)
   draw_tricks(edit frame, day.visit.mood)
@@ -60,7 +60,7 @@ pub fn put_right(edit frame: Frame, end: Int, row: Int, text: Str, style: Style)
 
 fn draw_heading(edit frame: Frame, day: Day) {
   customer = day.visit.customer
-  frame.put(0, 0, "{Int(customer) + 1}/{Customer.all.size} ", faint)
+  frame.put(0, 0, "{day.line.turn + 1}/{Customer.all.size} ", faint)
   frame.append(customer.title, Style { ..plain, bold: true })
   frame.append("  reacts in {(app.tick * customer.delay).ms()} ms", faint)
   put_right(edit frame, columns, 0, "Tip jar ₺{day.tips()}", gold)
@@ -91,10 +91,10 @@ fn draw_meters(edit frame: Frame, visit: Visit) {
 }
 
 // These are written on the front of the counter.
-fn draw_cone_counts(edit frame: Frame, visit: Visit) {
-  cones = visit.cones
+fn draw_cone_counts(edit frame: Frame, day: Day) {
+  cones = day.visit.cones
   sign = ink_on(223, 88)
-  is_short = cones.in_stack < customers_after(visit.customer)
+  is_short = cones.in_stack < day.line.waiting()
   frame.put(2, stage_row + 13, "      DONDURMA", Style { ..ink_on(220, 88), bold: true })
   frame.put(2, stage_row + 14, "stack {cones.in_stack}", Style { ..sign, reverse: is_short })
   frame.put(13, stage_row + 14, "paddle {cones.on_paddle}", sign)
