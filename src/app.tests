@@ -1,3 +1,8 @@
+import ./tricks { Trick }
+import ./seller {
+  after_tickling_granny, begin, draw_back, first_day, perform, run_until, see_off, serve,
+}
+
 test "a new day keeps the best score" {
   var app = App.new(1)
   while app.best is none {
@@ -5,7 +10,7 @@ test "a new day keeps the best score" {
     app.tick()
   }
 
-  expect app.best == 41 and app.day.tips() == 0 and app.day.visit.customer == :granny
+  expect app.best == 47 and app.day.tips() == 0 and app.day.visit.customer == :granny
 }
 
 // Plays a day to its end and begins the next. Scoops that aren't served get snatched.
@@ -23,9 +28,9 @@ test "a better day replaces the best, and a worse one doesn't" {
   app.play_day(is_serving: false)
   expect app.best == 20
   app.play_day(is_serving: true)
-  expect app.best == 41
+  expect app.best == 47
   app.play_day(is_serving: false)
-  expect app.best == 41
+  expect app.best == 47
 }
 
 test "the days differ from each other" {
@@ -36,4 +41,74 @@ test "the days differ from each other" {
   }
 
   expect favorites.size > 1
+}
+
+fn App.delight(self) -> Int { @day.visit.mood.delight }
+
+fn App.patience(self) -> Int { @day.visit.mood.patience }
+
+test "watching someone being served warms up the next in line, and nobody else" {
+  var app = first_day()
+  for (delight, tip) in [(10, 4), (12, 7), (12, 3), (12, 12), (12, 9), (12, 12)] {
+    expect app.delight() == delight
+    expect serve(edit app) == tip
+  }
+
+  expect app.day.tips() == 47
+}
+
+test "a watched trick is worth half, and is only a repeat once it's been done to them" {
+  var app = after_tickling_granny()
+  expect app.delight() == 14 and app.patience() == 525
+  expect perform(edit app, :nose_tickler) == 19
+  expect perform(edit app, :nose_tickler) == 14
+  expect perform(edit app, :sky_high) == 22
+  expect serve(edit app) == 13 and app.day.receipts[1].different_tricks == 2
+
+  expect app.delight() == 14
+  (trick, worth) = each((Trick.nose_tickler, 5), (Trick.sky_high, 4), (Trick.limbo, 8))
+  expect perform(edit app, trick) == 14 + worth
+}
+
+test "a customer doesn't learn what the one before them watched" {
+  var app = after_tickling_granny()
+  expect serve(edit app) == 8 and app.delight() == 12
+  expect perform(edit app, :nose_tickler) == 22
+  expect serve(edit app) == 6
+}
+
+test "a favorite doubles a watched trick, however often they saw it" {
+  var app = first_day(todds_favorite: :nose_tickler)
+  expect perform(edit app, :nose_tickler) == 20
+  expect perform(edit app, :nose_tickler) == 15
+  expect serve(edit app) == 6 and app.delight() == 13
+  expect perform(edit app, :nose_tickler) == 23
+  expect serve(edit app) == 13
+}
+
+test "a miss that scored nothing teaches nothing" {
+  var app = first_day(todds_favorite: :nose_tickler)
+  begin(edit app)
+  run_until(edit app, now => now.day.visit.reach.hand.pose is :lunging(10))
+  app.obey(:proceed)
+  run_until(edit app, now => now.day.visit.reach.hand.pose is :closed(_))
+  expect app.day.phase is :teasing
+  expect see_off(edit app) == 4 and app.delight() == 12
+  expect perform(edit app, :nose_tickler) == 32
+}
+
+test "watching a snatch teaches its tricks, but warms nobody up" {
+  var app = first_day()
+  expect perform(edit app, :nose_tickler) == 20
+  expect see_off(edit app) == 4 and app.day.receipts[0].ending is :snatched
+  expect app.delight() == 10
+  expect perform(edit app, :nose_tickler) == 15
+}
+
+test "waiting in line costs 75 ticks of patience at most" {
+  var app = first_day()
+  draw_back(edit app)
+  for _ in 0..825 { app.tick() }
+  expect app.day.phase is :farewell(0) and app.day.receipts[0].ending is :stormed_off
+  expect see_off(edit app) == 0 and app.delight() == 10 and app.patience() == 475
 }

@@ -2,7 +2,7 @@
 import random
 import ./cones { Cones }
 import ./customers { Customer, Purse }
-import ./line { Line }
+import ./line { Guest, Line, Show, has_advanced }
 import ./tricks { Trick }
 import ./visit { Ending, Move, Visit, longest_visit }
 
@@ -30,6 +30,10 @@ pub type Day {
   claim has_small_counters(@visit, @phase)
   claim (@visit.ending is none) == (@phase is :greeting(_) | :teasing)
   claim @visit.customer == @line.at_stall().customer
+
+  // A turn starts as the line left its customer, and the teasing only uses up their patience.
+  claim if @phase is :greeting(_) { @visit == visit_for(@line.at_stall(), @visit.cones) }
+  claim @visit.mood.patience <= @line.at_stall().mood().patience
 
   // Nobody tips twice, or without their ice cream.
   claim @receipts.size == @line.turn + if @phase is :greeting(_) | :teasing { 0 } else { 1 }
@@ -74,8 +78,13 @@ fn welcome(line: Line, take cones: Cones) -> Visit {
 
   if cones.can_nest() { cones.nest() }
   if cones.can_nest() and cones.in_stack > line.waiting() { cones.nest() }
-  guest = line.at_stall()
-  Visit.new(guest.customer, guest.favorite, guest.rhythm, cones)
+  visit_for(line.at_stall(), cones)
+}
+
+fn visit_for(guest: Guest, take cones: Cones) -> Visit {
+  proved require cones.in_hand == 0
+
+  Visit.new(guest.customer, guest.mood(), guest.rhythm, cones)
 }
 
 pub fn Day.tips(self) -> Int { @receipts.sum(receipt => receipt.tip) }
@@ -97,11 +106,25 @@ pub fn Day.tick(edit self) {
   claim if old @phase is :teasing { @visit == visit_after_tick(old self) }
   claim if old @phase is :greeting(_) { @visit == old @visit and @phase is :greeting(_) }
 
-  // Each customer starts afresh.
+  // The line only changes as the next customer is called, and by the turn that they've watched.
+  // Each tick of teasing costs one of patience, and no other does, so that counts them.
+  claim if old @phase is :farewell(_) and @phase is :greeting(_) {
+    mood = (old @visit).mood
+    has_advanced(old @line, @line)
+      and @line.at_stall().watched.last() is some(show)
+      and show.tricks == mood.tricks
+      and show.ticks == (old @line).at_stall().mood().patience - mood.patience
+      and show.ending == (old @visit).ending
+      and show.delight == mood.delight
+  } else {
+    @line == old @line and (old @phase is :teasing or @visit.mood == (old @visit).mood)
+  }
+
+  // Each customer starts in the mood that the line left them in, with every trick fresh.
   claim if @visit.customer != (old @visit).customer {
     @phase is :greeting(_)
       and @visit.mood.tricks.is_empty()
-      and @visit.mood.patience == @visit.customer.patience
+      and @visit.mood == @line.at_stall().mood()
   }
 
   // The takings' two seconds start from nothing, however the stall closes, and pass a tick at a
@@ -142,11 +165,20 @@ fn receipt_for(visit: Visit, ending: Ending) -> Receipt {
   Receipt { customer: visit.customer, ending, different_tricks, tip: visit.tip() }
 }
 
+fn show_for(guest: Guest, visit: Visit) -> Show {
+  Show {
+    tricks: visit.mood.tricks,
+    ticks: guest.mood().patience - visit.mood.patience,
+    ending: visit.ending else panic("a show is only taken in once it has ended"),
+    delight: visit.mood.delight,
+  }
+}
+
 fn Day.call_next(edit self) {
   require @phase is :farewell(_)
 
   if @line.waiting() > 0 and @visit.cones.in_stack > 0 {
-    @line.advance()
+    @line.advance(show_for(@line.at_stall(), @visit))
     @visit = welcome(@line, @visit.cones)
     @phase = :greeting(0)
   } else {

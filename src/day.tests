@@ -18,9 +18,9 @@ test "a customer's patience lasts until the player begins" {
   expect day.phase is :greeting(_) and day.visit == Day.new(1).visit
 }
 
-test "serving everyone at once earns a tenth of their purses" {
+test "serving everyone at once earns little more than a tenth of their purses" {
   day = play_day(1, _ => [:offer])
-  expect day.receipts.map(receipt => receipt.tip) == [4, 6, 3, 10, 8, 10] and day.tips() == 41
+  expect day.receipts.map(receipt => receipt.tip) == [4, 7, 3, 12, 9, 12] and day.tips() == 47
   expect day.visit.cones.served == 12 and day.visit.cones.in_stack == 8
 }
 
@@ -44,9 +44,10 @@ test "a spare cone isn't nested if a later customer needs it" {
 
   var line =
     Line.new(if each(false, true) { Customer.all.reversed() } else { Customer.all }, edit rng)
-  for _ in 0..4 { line.advance() }
+  show = Show { tricks: [], ticks: 0, ending: :served, delight: 10 }
+  for _ in 0..4 { line.advance(show) }
   expect welcome(line, cones).cones.on_paddle == 1
-  line.advance()
+  line.advance(show)
   expect welcome(line, cones).cones.on_paddle == 2
 }
 
@@ -68,9 +69,13 @@ fn showman(visit: Visit, limit: Int) -> List<Move> {
 }
 
 test "a good show beats serving at once, and beats dragging it out" (seed: u8) {
-  good = play_day(seed, visit => showman(visit, 6)).tips()
-  expect good > 5 * play_day(seed, visit => showman(visit, 0)).tips()
-  expect good > 5 * play_day(seed, visit => showman(visit, 14)).tips()
+  good = play_day(seed, visit => showman(visit, 6))
+  at_once = play_day(seed, visit => showman(visit, 0))
+  expect good.receipts[0].tip > 5 * at_once.receipts[0].tip
+  expect good.tips() > 5 * play_day(seed, visit => showman(visit, 14)).tips()
+
+  // The others have watched the routine. Before there was a line, it earned about ₺235.
+  expect 2 * at_once.tips() < good.tips() < 200
 }
 
 test "a receipt counts different tricks, and the day's tips are the sum of the receipts" {
@@ -90,10 +95,10 @@ test "a receipt counts different tricks, and the day's tips are the sum of the r
     (:stormed_off, 0, 0),
     (:snatched, 0, 1),
     (:served, 0, 10),
-    (:served, 0, 8),
-    (:served, 0, 10),
+    (:served, 0, 9),
+    (:served, 0, 12),
   ]
-  expect day.tips() == 35
+  expect day.tips() == 38
 }
 
 test "any trick can be a favorite" {

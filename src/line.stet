@@ -1,7 +1,17 @@
-// The day's line of customers, and whose turn it is.
+// The day's line of customers, whose turn it is, and what each has watched while they waited.
 import random
 import ./customers { Customer }
+import ./mood { Delight, Mood }
 import ./tricks { Trick }
+import ./visit { Ending }
+
+const delight_per_warmth = 5
+const ticks_per_lost_patience = 10
+const max_lost_patience = 75
+
+// A turn, as the next in line saw it: the tricks that scored, the ticks of teasing, and the final
+// delight.
+pub data Show { tricks: List<Trick>, ticks: Size, ending: Ending, delight: Delight }
 
 // A customer, as they are today.
 pub type Guest {
@@ -9,6 +19,35 @@ pub type Guest {
   pub readonly favorite: Trick,
   // Varies their hand's wind-ups.
   pub readonly rhythm: u8,
+  pub readonly watched: List<Show> = [],
+}
+  claim @watched.size <= 2
+
+// The mood that they would start their turn in.
+pub fn Guest.mood(self) -> Mood {
+  claim result.tricks.is_empty() and result.favorite == @favorite
+
+  // They've seen it, they're warmed up, and they've been waiting.
+  claim every trick: Trick {
+    result.watched.has(trick) == any show in @watched { show.tricks.has(trick) }
+  }
+
+  claim result.delight
+    == 10 + @watched.sum(show => if show.ending is :served { show.delight / 5 } else { 0 })
+  claim result.patience == @customer.patience - min(@watched.sum(show => show.ticks) / 10, 75)
+
+  // Whatever they've watched, nobody starts more than half won over, or about to be annoyed.
+  claim 10 <= result.delight <= 50 and 250 <= result.patience <= @customer.patience
+
+  var tricks = List<Trick>(), warmth = 0, ticks = 0
+  for show in @watched {
+    tricks.extend(show.tricks)
+    if show.ending is :served { warmth += show.delight / delight_per_warmth }
+    ticks += show.ticks
+  }
+
+  lost_patience = min(ticks / ticks_per_lost_patience, max_lost_patience)
+  Mood.new(@customer.patience - lost_patience, @favorite, warmth, tricks)
 }
 
 pub type Line {
@@ -22,10 +61,16 @@ pub type Line {
   // Everyone is in the line exactly once.
   claim is_permutation(@guests.map(guest => guest.customer), Customer.all)
 
+  // Those who are waiting have yet to watch a whole turn.
+  claim every i, guest in @guests {
+    if i > @turn { guest.watched.is_empty() }
+  }
+
 pub fn Line.new(order: [Customer], edit rng: random.Rng) -> Line {
   proved require is_permutation(order, Customer.all)
 
   claim result.turn == 0 and result.guests.map(guest => guest.customer) == order
+  claim every guest in result.guests { guest.watched.is_empty() }
 
   var guests = List<Guest>()
   for customer in order {
@@ -41,9 +86,25 @@ pub fn Line.at_stall(self) -> read Guest { @guests[@turn] }
 // How many are in line behind whoever is at the stall.
 pub fn Line.waiting(self) -> Int { @guests.size - 1 - @turn }
 
-// The next in line steps up to the stall.
-pub fn Line.advance(edit self) {
+// The next in line has watched this turn, and steps up to the stall.
+pub fn Line.advance(edit self, take show: Show) {
   require @waiting() > 0
 
+  claim has_advanced(old self, self) and @at_stall().watched.last() == old show
+
   @turn += 1
+  @guests[@turn].watched.push(show)
+}
+
+// **A customer is changed only by the turns that they watched as next in line.** The next one has
+// stepped up with one more turn to remember, and nothing else has changed.
+pub spec fn has_advanced(before: Line, after: Line) -> Bool {
+  after.turn == before.turn + 1 and every i in 0..6 {
+    (was, now) = (before.guests[i], after.guests[i])
+    now.customer == was.customer
+      and now.favorite == was.favorite
+      and now.rhythm == was.rhythm
+      and was.watched.is_prefix_of(now.watched)
+      and now.watched.size == was.watched.size + Int(i == after.turn)
+  }
 }

@@ -15,18 +15,40 @@ const ticks_per_point = 3
 const last_chance = 75
 
 pub type Mood {
-  pub readonly delight: Delight = starting_delight,
+  pub readonly delight: Delight,
   // The ticks until delight starts turning into annoyance. It's negative after that.
   pub readonly patience: Int,
   // This trick is worth double while it's fresh.
   pub readonly favorite: Trick,
+  // They saw these from the line, so each is worth half, though it's still fresh.
+  pub readonly watched: List<Trick>,
+  // The tricks that have been done to them.
   pub readonly tricks: List<Trick> = [],
 }
 
-pub fn Mood.new(patience: Size, favorite: Trick) -> Mood {
-  claim result.tricks.is_empty() and result.patience == patience and result.favorite == favorite
+// `warmth` is the delight that they've gained in the line.
+pub fn Mood.new(
+  patience: Size,
+  favorite: Trick,
+  warmth: Size = 0,
+  take watched: List<Trick> = [],
+) -> Mood {
+  require starting_delight + warmth <= max_delight
 
-  Mood { patience, favorite }
+  claim result.tricks.is_empty() and result.patience == patience and result.favorite == favorite
+  claim result.delight == 10 + warmth and result.watched == old watched
+
+  Mood { delight: starting_delight + warmth, patience, favorite, watched }
+}
+
+// What a trick is worth to this customer while it's fresh.
+pub fn Mood.worth(self, trick: Trick) -> Int {
+  // A watched trick is worth exactly half, and the favorite still doubles that.
+  spec in_full = trick.worth * if trick == @favorite { 2 } else { 1 }
+  claim if @watched.has(trick) { 2 * result == in_full } else { result == in_full }
+
+  worth = if @watched.has(trick) { trick.worth / 2 } else { trick.worth }
+  if trick == @favorite { 2 * worth } else { worth }
 }
 
 pub fn Mood.is_annoyed(self) -> Bool { @patience < 0 }
@@ -67,15 +89,15 @@ pub spec fn is_moved_by(trick: Trick, before: Mood, after: Mood) -> Bool {
 pub fn Mood.enjoy(edit self, trick: Trick) {
   claim is_moved_by(trick, old self, self)
   claim @tricks == old @tricks + [trick] and @patience == old @patience
+  claim @favorite == old @favorite and @watched == old @watched
 
-  // The favorite counts double, and each repeat costs five points more than the last.
-  claim @favorite == old @favorite
-    and @delight
-      == if (old @tricks).has(trick) {
-        max(old @delight - 5 * (old @tricks).count_of(trick), 0)
-      } else {
-        min(old @delight + trick.worth * if trick == @favorite { 2 } else { 1 }, 100)
-      }
+  // A fresh trick adds its worth to them, and each repeat costs five points more than the last.
+  claim @delight
+    == if (old @tricks).has(trick) {
+      max(old @delight - 5 * (old @tricks).count_of(trick), 0)
+    } else {
+      min(old @delight + @worth(trick), 100)
+    }
 
   // Only a fresh trick buys time, and it uses one up.
   claim if (old @tricks).has(trick) {
@@ -86,8 +108,7 @@ pub fn Mood.enjoy(edit self, trick: Trick) {
   }
 
   repeats = @tricks.count(earlier => earlier == trick)
-  fresh_worth = if trick == @favorite { 2 * trick.worth } else { trick.worth }
-  change = if repeats == 0 { fresh_worth } else { -cost_per_repeat * repeats }
+  change = if repeats == 0 { @worth(trick) } else { -cost_per_repeat * repeats }
   @delight = (@delight + change).clamp(0, max_delight)
   proof one_more_seen(@tricks, trick)
   @tricks.push(trick)
@@ -99,6 +120,7 @@ pub fn Mood.wait(edit self) {
   claim @delight <= old @delight
   claim if old @patience > 0 { @delight == old @delight }
   claim @patience == old @patience - 1 and @tricks == old @tricks
+  claim @favorite == old @favorite and @watched == old @watched
   claim @ticks_to_sour() <= max((old self).ticks_to_sour() - 1, 0)
 
   @patience -= 1

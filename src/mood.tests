@@ -42,3 +42,8 @@ test "a customer with no delight still gives the seller a last chance" {
   mood.wait()
   expect mood.has_had_enough()
 }
+
+test "every watched trick is worth half, and a favorite doubles that" {
+  mood = Mood.new(100, :ding_dong, watched: Trick.all)
+  expect Trick.all.map(trick => mood.worth(trick)) == [4, 4, 4, 5, 5, 14, 7, 6, 6, 8, 8, 8]
+}

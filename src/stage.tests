@@ -1,13 +1,14 @@
 // Helpers for tests that play out a visit.
 import ./cones { Cones }
 import ./customers { Customer }
+import ./mood { Mood }
 import ./visit { Move, Visit }
 
 // The customer's favorite trick is the bell.
 pub fn visit_with(customer: Customer, nested: Int) -> Visit {
   var cones = Cones.new()
   for _ in 0..nested { cones.nest() }
-  Visit.new(customer, :ding_dong, 0, cones)
+  Visit.new(customer, Mood.new(customer.patience, :ding_dong), 0, cones)
 }
 
 pub fn wait(edit visit: Visit, ticks: Int) {

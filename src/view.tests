@@ -189,8 +189,8 @@ test "the day ends with its takings, and another can begin" {
   }
 
   screen = player.screen()
-  expect screen.contains("Kemal the banker    served        0 tricks   ₺10")
-  expect screen.contains("CLOSING TIME") and screen.contains("₺41")
+  expect screen.contains("Kemal the banker    served        0 tricks   ₺12")
+  expect screen.contains("CLOSING TIME") and screen.contains("₺47")
   player.wait(50)
   player.press("\r")
   expect player.screen().contains("Tip jar ₺0") and player.screen().contains("stack 18")
@@ -221,8 +221,8 @@ test "the counts and the meters follow the play" {
     expect screen.contains("█{count}█")
   }
 
-  expect player.state.day.visit.mood.delight == 26
-  expect screen.contains("Delight {meter(6)}") and screen.contains("Tip now ₺26")
+  expect player.state.day.visit.mood.delight == 28
+  expect screen.contains("Delight {meter(6)}") and screen.contains("Tip now ₺28")
   player.skip_until(_ => [], now => now.day.visit.mood.patience == 65)
   later = player.screen()
   expect later.contains("Patience {meter(4)}")
@@ -250,7 +250,7 @@ test "the takings say how each visit ended, who missed out, and the best day bef
   expect screen.contains("Kemal the banker    got no cone    1 trick    ₺0")
   expect screen.contains("Madame the critic   no cones were left")
   expect screen.contains("Volkan, goalkeeper  no cones were left")
-  expect screen.contains("Tips                best before: ₺41          ₺7")
+  expect screen.contains("Tips                best before: ₺47          ₺7")
 }
 
 // A player whose last customer has begun to leave. The stall closes early if they waste the cones.

@@ -17,7 +17,7 @@ const twist_ticks = 5
 
 // No visit can be dragged out for longer than this many ticks, which is under two minutes. It's
 // proved, and not enforced.
-pub const longest_visit = 2500
+pub const longest_visit = 2600
 
 pub type Move = swing(Direction) | flip | twist | fetch_cone | fetch_napkin | offer
 
@@ -47,19 +47,15 @@ pub type Visit {
   pub readonly ending: Ending? = none,
 }
 
-pub fn Visit.new(customer: Customer, favorite: Trick, rhythm: u8, take cones: Cones) -> Visit {
+pub fn Visit.new(customer: Customer, take mood: Mood, rhythm: u8, take cones: Cones) -> Visit {
   proved require cones.in_hand == 0
+  proved require mood.delight <= 50 and 0 <= mood.patience <= customer.patience
 
   claim result.is_sound() and result.customer == customer and result.cones == old cones
   claim result.ticks_left() <= longest_visit
-  claim result.mood == Mood.new(customer.patience, favorite)
+  claim result.mood == old mood
 
-  Visit {
-    customer,
-    cones,
-    reach: Reach.new(customer.delay, rhythm),
-    mood: Mood.new(customer.patience, favorite),
-  }
+  Visit { customer, cones, reach: Reach.new(customer.delay, rhythm), mood }
 }
 
 pub fn Visit.is_held(self) -> Bool { @tug is not none }

@@ -356,7 +356,7 @@ test "the visit ends when the day's last cone is dropped" {
     cones.nest()
   }
 
-  var visit = Visit.new(:granny, :limbo, 0, cones)
+  var visit = Visit.new(:granny, Mood.new(Customer.granny.patience, :limbo), 0, cones)
   twist_free(edit visit)
   expect visit.ending is none
   finish(edit visit)

@@ -1,0 +1,86 @@
+// Helpers for tests that play out a day by the player's commands.
+import ./app { App }
+import ./paddle { Direction }
+import ./tricks { Trick }
+
+// The first day, once the stall is open. Everyone's favorite is Ding dong, except perhaps Todd's.
+// The seeds were found by trying each in turn.
+pub fn first_day(todds_favorite: Trick = :ding_dong) -> App {
+  var game = App.new(if todds_favorite is :nose_tickler { 3_527_736 } else { 516_621 })
+  expect game.day.line.guests.map(guest => guest.favorite)
+    == [:ding_dong, todds_favorite, :ding_dong, :ding_dong, :ding_dong, :ding_dong]
+  game.obey(:proceed)
+  game
+}
+
+pub fn run_until(edit game: App, is_done: fn(App) -> Bool) {
+  for _ in 0..5000 {
+    if is_done(game) { return }
+    game.tick()
+  }
+
+  panic("it never happened")
+}
+
+pub fn begin(edit game: App) {
+  if game.day.phase is :greeting(_) { game.obey(:proceed) }
+}
+
+// Dodges the next lunge and swings back to the middle. Returns the customer's delight.
+pub fn perform(edit game: App, trick: Trick) -> Int {
+  (out, home): (Direction, Direction) = match trick {
+    :nose_tickler => (:forward, :back)
+    :sky_high => (:up, :down)
+    :limbo => (:down, :up)
+    else => panic("that isn't a plain dodge")
+  }
+
+  begin(edit game)
+  run_until(edit game, now => now.day.visit.reach.hand.pose is :lunging(5))
+  game.obey(:move(:swing(out)))
+  for _ in 0..5 { game.tick() }
+  game.obey(:move(:swing(home)))
+  expect game.day.visit.mood.tricks.last() == trick
+  game.day.visit.mood.delight
+}
+
+pub fn draw_back(edit game: App) {
+  begin(edit game)
+  for _ in 0..3 { game.obey(:move(:swing(:back))) }
+}
+
+// Waits until the next customer is at the stall, or it has closed. Returns the last one's tip.
+pub fn see_off(edit game: App) -> Int {
+  run_until(edit game, now => now.day.phase is :greeting(_) | :closed(_))
+  game.day.receipts.last()?.tip else panic("nobody has had a turn")
+}
+
+pub fn serve(edit game: App) -> Int {
+  begin(edit game)
+  game.obey(:proceed)
+  tip = see_off(edit game)
+  expect game.day.receipts.last()?.ending == :served
+  tip
+}
+
+// Stays out of reach for just long enough that they're served with this much patience left.
+pub fn serve_with(edit game: App, patience: Int) -> Int {
+  draw_back(edit game)
+  while game.day.visit.mood.patience > patience {
+    var trial = copy game
+    trial.obey(:proceed)
+    run_until(edit trial, now => now.day.phase is :farewell(_))
+    if trial.day.visit.mood.patience == patience { return serve(edit game) }
+    game.tick()
+  }
+
+  panic("they can't be served on that tick")
+}
+
+// Granny has had a Nose tickler, and been served at 20 in a turn of 259 ticks.
+pub fn after_tickling_granny() -> App {
+  var game = first_day()
+  expect perform(edit game, :nose_tickler) == 20
+  expect serve_with(edit game, patience: 750 - 259) == 8
+  game
+}
