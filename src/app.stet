@@ -61,6 +61,11 @@ pub fn App.obey(edit self, command: Command) {
     @best == old @best and @day.receipts == (old @day).receipts
   }
 
+  // A new day forgets all that anyone watched.
+  claim if begins_day(old self, command) {
+    every guest in @day.line.guests { guest.watched.is_empty() }
+  }
+
   // Short of beginning another day, no key scores, or moves the hand or a cone.
   claim if (old @day).phase is not :closed(_) {
     (before, after) = ((old @day).visit, @day.visit)
@@ -97,7 +102,7 @@ fn App.proceed(edit self) {
     :farewell(_) => {}
     :closed(_) => if @day.is_over() {
       @best = max(@best else 0, @day.tips())
-      @day = Day.new(@rng.below(Int.max_value()))
+      @day = Day.new(@rng.below(Int.max_value()), is_shuffled: true)
     }
   }
 }

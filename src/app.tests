@@ -10,7 +10,7 @@ test "a new day keeps the best score" {
     app.tick()
   }
 
-  expect app.best == 47 and app.day.tips() == 0 and app.day.visit.customer == :granny
+  expect app.best == 47 and app.day.tips() == 0 and app.day.line.turn == 0
 }
 
 // Plays a day to its end and begins the next. Scoops that aren't served get snatched.
@@ -27,10 +27,12 @@ test "a better day replaces the best, and a worse one doesn't" {
   var app = App.new(1)
   app.play_day(is_serving: false)
   expect app.best == 20
+
+  // Madame is first on the second day, and tips ₺8 in place of ₺9. Granny's ₺4 stays the same.
   app.play_day(is_serving: true)
-  expect app.best == 47
+  expect app.best == 46
   app.play_day(is_serving: false)
-  expect app.best == 47
+  expect app.best == 46
 }
 
 test "the days differ from each other" {

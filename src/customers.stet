@@ -1,4 +1,4 @@
-// The day's customers, in the order that they come. Each is quicker than the last.
+// The customers, in the order that they line up on the first day. Each is quicker than the last.
 import ./reach { Delay }
 
 // The most that a customer would tip, in lira.

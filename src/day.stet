@@ -56,9 +56,18 @@ pub type Day {
     @receipts.size == Customer.all.size or @visit.cones.in_stack == 0
   }
 
-pub fn Day.new(seed: Int) -> Day {
-  var rng = random.new(seed)
-  line = Line.new(Customer.all, edit rng)
+pub fn Day.new(seed: Int, is_shuffled: Bool = false) -> Day {
+  claim result.line.turn == 0 and result.phase is :greeting(_) and result.receipts.is_empty()
+  claim if not is_shuffled {
+    result.line.guests.map(guest => guest.customer) == Customer.all
+  }
+
+  // A new day forgets all that anyone watched.
+  claim every guest in result.line.guests { guest.watched.is_empty() }
+
+  var rng = random.new(seed), order = copy Customer.all
+  if is_shuffled { rng.shuffle(edit order) }
+  line = Line.new(order, edit rng)
   Day { line, visit: welcome(line, Cones.new()) }
 }
 

@@ -124,3 +124,12 @@ test "each customer comes with the favorite that was drawn as the day began" (se
     [:offer]
   })
 }
+
+test "any of the 720 orders can come up" {
+  var orders = Set<List<Int>>()
+  for seed in 0..10_000 {
+    orders.add(Day.new(seed, is_shuffled: true).line.guests.map(guest => Int(guest.customer)))
+  }
+
+  expect orders.size == 720 and orders.all(order => order.sorted() == [0, 1, 2, 3, 4, 5])
+}

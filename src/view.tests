@@ -235,22 +235,22 @@ test "the takings say how each visit ended, who missed out, and the best day bef
   player.press("\r")
   player.skip_until(
     visit => match visit.customer {
-      :granny => [:proceed]
-      :tourist => []
-      :child => [:move(:swing(:back))]
+      :critic => [:proceed]
+      :child => []
+      :keeper => [:move(:swing(:back))]
       else => [:move(:fetch_cone), :move(:twist)]
     },
     now => now.day.phase is :closed(_),
   )
 
   screen = player.screen()
-  expect screen.contains("Granny Nermin       served        0 tricks    ₺4")
-  expect screen.contains("Todd the tourist    snatched it   0 tricks    ₺3")
-  expect screen.contains("Little Elif         stormed off   0 tricks    ₺0")
+  expect screen.contains("Madame the critic   served        0 tricks    ₺8")
+  expect screen.contains("Little Elif         snatched it   0 tricks    ₺1")
+  expect screen.contains("Volkan, goalkeeper  stormed off   0 tricks    ₺0")
   expect screen.contains("Kemal the banker    got no cone    1 trick    ₺0")
-  expect screen.contains("Madame the critic   no cones were left")
-  expect screen.contains("Volkan, goalkeeper  no cones were left")
-  expect screen.contains("Tips                best before: ₺47          ₺7")
+  expect screen.contains("Granny Nermin       no cones were left")
+  expect screen.contains("Todd the tourist    no cones were left")
+  expect screen.contains("Tips                best before: ₺47          ₺9")
 }
 
 // A player whose last customer has begun to leave. The stall closes early if they waste the cones.
@@ -300,7 +300,7 @@ test "Enter starts another day as soon as the prompt shows" {
   var player = at_the_takings(closes_early: each(false, true))
   player.expect_prompt_after(50, keys: "wf cn\r")
   player.press("\r")
-  expect player.screen().contains("Be gentle, dear.")
+  expect player.screen().contains("1/6 Madame") and player.screen().contains("Surprise me.")
 }
 
 test "a pause doesn't count toward the takings' two seconds, and Enter only ends it" {
@@ -347,4 +347,33 @@ test "Q quits at any size" {
   var player = Player.new(each((80, 24), (1, 1), (0, 0)))
   player.press(each("q", "Q"))
   expect player.session.has_quit()
+}
+
+test "anyone can be first on a later day, and they've watched nothing" {
+  var player = at_the_stall(), firsts = Set<Int>()
+  for _ in 0..40 {
+    // Each day is full of Somersaults, for the next to forget.
+    player.skip_until(
+      visit => if not visit.mood.tricks.is_empty() {
+        [:proceed]
+      } else if visit.reach.hand.pose is :lunging(5) {
+        [:move(:flip)]
+      } else {
+        []
+      },
+      now => now.day.is_over(),
+    )
+
+    expect player.state.day.receipts.map(receipt => Int(receipt.customer)).sorted()
+      == [0, 1, 2, 3, 4, 5]
+    player.press("\r")
+    (screen, visit) = (player.screen(), player.state.day.visit)
+    firsts.add(Int(visit.customer))
+    expect visit.mood.delight == 10 and visit.mood.patience == visit.customer.patience
+    expect visit.mood.watched.is_empty() and not screen.contains("~")
+    expect screen.starts_with("1/6 {visit.customer.title}") and screen.contains("paddle 2")
+    if visit.customer is :keeper { expect screen.contains("reacts in 320 ms") }
+  }
+
+  expect firsts.size == 6
 }
