@@ -2,12 +2,13 @@
 // the screen.
 import random
 import ./day { Day }
+import ./line { has_swapped }
 import ./visit { Move }
 
 pub const tick = 40ms
 
 // `proceed` is whatever comes next, such as opening the stall or serving the scoop.
-pub type Command = move(Move) | proceed | pause
+pub type Command = move(Move) | proceed | swap | pause
 
 pub type Screen = title | playing | paused
 
@@ -66,11 +67,21 @@ pub fn App.obey(edit self, command: Command) {
     every guest in @day.line.guests { guest.watched.is_empty() }
   }
 
-  // Short of beginning another day, no key scores, or moves the hand or a cone.
+  // Short of beginning another day, no key scores, or moves the hand or a cone. Only Tab touches
+  // the line, and it brings the other customer up just as they would start.
   claim if (old @day).phase is not :closed(_) {
     (before, after) = ((old @day).visit, @day.visit)
-    after.mood == before.mood and after.reach == before.reach and after.cones == before.cones
+    after.cones == before.cones
+      and if command is :swap and tab_works(old self) {
+        has_swapped((old @day).line, @day.line)
+          and after.mood == @day.line.at_stall().mood()
+          and after.reach.hand.at == before.reach.hand.at
+      } else {
+        @day.line == (old @day).line and after.mood == before.mood and after.reach == before.reach
+      }
   }
+
+  claim if command is :swap and not tab_works(old self) { identical(self, old self) }
 
   // Enter always gets the game going.
   claim if command is :proceed { @screen is :playing }
@@ -86,6 +97,7 @@ pub fn App.obey(edit self, command: Command) {
   match command {
     :move(move) => @day.play(move)
     :proceed => @proceed()
+    :swap => @day.swap()
     :pause => @screen = :paused
   }
 }
@@ -93,6 +105,24 @@ pub fn App.obey(edit self, command: Command) {
 // It takes Enter, with no pause to end, once the takings have been up for two seconds.
 spec fn begins_day(app: App, command: Command) -> Bool {
   command is :proceed and app.screen is :playing and app.day.phase is :closed(ticks) and ticks >= 50
+}
+
+// The game is waiting for Enter to begin a turn, for someone who isn't last and doesn't insist.
+spec fn tab_works(app: App) -> Bool {
+  app.screen is :playing
+    and app.day.phase is :greeting(_)
+    and app.day.line.turn < 5
+    and not app.day.line.is_insisting()
+}
+
+// **Pressing Tab twice leaves the game as it was,** from any state.
+pub fn two_swaps_cancel(start: App) -> ProofOnly<Bool> {
+  claim result
+
+  var app = start
+  app.obey(:swap)
+  app.obey(:swap)
+  proof_only(identical(app, start))
 }
 
 fn App.proceed(edit self) {

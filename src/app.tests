@@ -1,6 +1,7 @@
 import ./tricks { Trick }
 import ./seller {
   after_tickling_granny, begin, draw_back, first_day, perform, run_until, see_off, serve,
+  serve_with,
 }
 
 test "a new day keeps the best score" {
@@ -113,4 +114,46 @@ test "waiting in line costs 75 ticks of patience at most" {
   for _ in 0..825 { app.tick() }
   expect app.day.phase is :farewell(0) and app.day.receipts[0].ending is :stormed_off
   expect see_off(edit app) == 0 and app.delight() == 10 and app.patience() == 475
+}
+
+test "whoever is sent back watches that turn too, and then insists on their own" {
+  var app = after_tickling_granny()
+  app.obey(:swap)
+  expect app.day.visit.customer == :child and app.delight() == 10 and app.patience() == 375
+  expect app.day.visit.mood.watched.is_empty()
+  app.obey(:swap)
+  expect app.day.visit.customer == :tourist and app.delight() == 14 and app.patience() == 525
+  app.obey(:swap)
+  expect perform(edit app, :sky_high) == 18
+  expect serve_with(edit app, patience: 375 - 205) == 5
+
+  app.obey(:swap)
+  expect app.day.visit.customer == :tourist and app.delight() == 17 and app.patience() == 504
+  expect perform(edit app, :nose_tickler) == 22
+  expect perform(edit app, :sky_high) == 26
+  expect perform(edit app, :limbo) == 34
+  expect serve(edit app) == 20
+
+  expect app.day.visit.customer == :banker and app.delight() == 16
+  app.obey(:swap)
+  expect app.day.visit.customer == :critic
+  expect app.day.receipts.map(receipt => receipt.customer) == [:granny, :child, :tourist]
+}
+
+test "Tab only works before a turn, never for the last customer, and Tab undoes it" {
+  var app = App.new(1)
+  while not app.day.is_over() {
+    var pressed = copy app, paused = copy app
+    pressed.obey(:swap)
+    works = app.screen is :playing and app.day.phase is :greeting(_) and app.day.receipts.size < 5
+    expect (pressed.day != app.day) == works
+    pressed.obey(:swap)
+    expect pressed.day == app.day
+
+    paused.obey(:pause)
+    paused.obey(:swap)
+    expect paused.day == app.day
+    if app.screen is :title or app.day.phase is :greeting(5) | :teasing { app.obey(:proceed) }
+    app.tick()
+  }
 }

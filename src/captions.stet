@@ -24,7 +24,10 @@ const complaints = ["Seen that one.", "That again?", "Is that all you know?"]
 
 pub fn remark(day: Day) -> Str? {
   visit = day.visit
-  if day.phase is :greeting(_) { return visit.customer.greeting }
+  if day.phase is :greeting(_) {
+    return if day.line.is_insisting() { "I won't go back twice!" } else { visit.customer.greeting }
+  }
+
   if visit.ending is some(ending) {
     return match ending {
       :served if visit.mood.is_annoyed() => "Finally."

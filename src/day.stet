@@ -2,7 +2,7 @@
 import random
 import ./cones { Cones }
 import ./customers { Customer, Purse }
-import ./line { Guest, Line, Show, has_advanced }
+import ./line { Guest, Line, Show, has_advanced, has_swapped }
 import ./tricks { Trick }
 import ./visit { Ending, Move, Visit, longest_visit }
 
@@ -100,6 +100,23 @@ pub fn Day.tips(self) -> Int { @receipts.sum(receipt => receipt.tip) }
 
 // The takings have been up for long enough that another day may begin.
 pub fn Day.is_over(self) -> Bool { @phase is :closed(ticks) and ticks >= takings_ticks }
+
+pub fn Day.can_swap(self) -> Bool { @phase is :greeting(_) and @line.can_swap() }
+
+// The customer at the stall changes places with the next in line, if they may.
+pub fn Day.swap(edit self) {
+  claim if old @phase is :greeting(_) and (old @line).turn < 5 and not (old @line).is_insisting() {
+    has_swapped(old @line, @line) and @visit.mood == @line.at_stall().mood()
+  } else {
+    self == old self
+  }
+
+  claim @phase == old @phase and @receipts == old @receipts and @visit.cones == (old @visit).cones
+
+  if not @can_swap() { return }
+  @line.swap()
+  @visit = visit_for(@line.at_stall(), @visit.cones)
+}
 
 pub fn Day.begin_teasing(edit self) {
   if @phase is :greeting(_) { @phase = :teasing }

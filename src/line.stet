@@ -16,6 +16,8 @@ pub data Show { tricks: List<Trick>, ticks: Size, ending: Ending, delight: Delig
 // A customer, as they are today.
 pub type Guest {
   pub readonly customer: Customer,
+  // Their position in the line as the day began.
+  pub readonly place: Size,
   pub readonly favorite: Trick,
   // Varies their hand's wind-ups.
   pub readonly rhythm: u8,
@@ -61,21 +63,30 @@ pub type Line {
   // Everyone is in the line exactly once.
   claim is_permutation(@guests.map(guest => guest.customer), Customer.all)
 
-  // Those who are waiting have yet to watch a whole turn.
+  // **Nobody is sent back for two turns.** Nobody's turn is more than one later than their place.
+  claim every i, guest in @guests { i <= guest.place + 1 }
+
+  // Only the two at the front change places, and nobody behind them has watched anything yet.
   claim every i, guest in @guests {
-    if i > @turn { guest.watched.is_empty() }
+    if i > @turn + 1 {
+      guest.place == i and guest.watched.is_empty()
+    } else if i >= @turn {
+      guest.watched.size <= @turn + 1 - guest.place
+    }
   }
+
+  claim if @turn < 5 { @guests[@turn].place != @guests[@turn + 1].place }
 
 pub fn Line.new(order: [Customer], edit rng: random.Rng) -> Line {
   proved require is_permutation(order, Customer.all)
 
   claim result.turn == 0 and result.guests.map(guest => guest.customer) == order
-  claim every guest in result.guests { guest.watched.is_empty() }
+  claim every i, guest in result.guests { guest.place == i and guest.watched.is_empty() }
 
   var guests = List<Guest>()
-  for customer in order {
+  for place, customer in order {
     favorite = Trick.all[rng.below(Trick.all.size)]
-    guests.push(Guest { customer, favorite, rhythm: u8(rng.below(256)) })
+    guests.push(Guest { customer, place, favorite, rhythm: u8(rng.below(256)) })
   }
 
   Line { guests }
@@ -86,11 +97,44 @@ pub fn Line.at_stall(self) -> read Guest { @guests[@turn] }
 // How many are in line behind whoever is at the stall.
 pub fn Line.waiting(self) -> Int { @guests.size - 1 - @turn }
 
+// Whoever is at the stall was sent back for the last turn.
+pub fn Line.is_insisting(self) -> Bool { @at_stall().place < @turn }
+
+pub fn Line.can_swap(self) -> Bool { @waiting() > 0 and not @is_insisting() }
+
+// The next in line has been sent back, as things stand.
+pub spec fn Line.is_swapped(self) -> Bool {
+  @turn < 5 and @guests[@turn + 1].place < @guests[@turn].place
+}
+
+pub fn Line.swap(edit self) {
+  require @can_swap()
+
+  claim has_swapped(old self, self)
+
+  // It can always be undone.
+  claim @can_swap() and @is_swapped() != (old self).is_swapped()
+
+  @guests.swap(@turn, @turn + 1)
+}
+
+// The two at the front have changed places, and nothing else has changed.
+pub spec fn has_swapped(before: Line, after: Line) -> Bool {
+  turn = before.turn
+  after.turn == turn and turn < 5 and every i in 0..6 {
+    from = if i == turn { i + 1 } else if i == turn + 1 { turn } else { i }
+    after.guests[i] == before.guests[from]
+  }
+}
+
 // The next in line has watched this turn, and steps up to the stall.
 pub fn Line.advance(edit self, take show: Show) {
   require @waiting() > 0
 
   claim has_advanced(old self, self) and @at_stall().watched.last() == old show
+
+  // They insist on their turn just when they were sent back for this one.
+  claim @is_insisting() == (old self).is_swapped() and not @is_swapped()
 
   @turn += 1
   @guests[@turn].watched.push(show)
@@ -102,6 +146,7 @@ pub spec fn has_advanced(before: Line, after: Line) -> Bool {
   after.turn == before.turn + 1 and every i in 0..6 {
     (was, now) = (before.guests[i], after.guests[i])
     now.customer == was.customer
+      and now.place == was.place
       and now.favorite == was.favorite
       and now.rhythm == was.rhythm
       and was.watched.is_prefix_of(now.watched)

@@ -16,6 +16,7 @@ fn command_for(key: Key) -> Command? {
     :char('c') => :move(:fetch_cone)
     :char('n') => :move(:fetch_napkin)
     :char('p' | '?') => :pause
+    :tab => :swap
     :enter => :proceed
     else => none
   }

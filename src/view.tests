@@ -1,6 +1,7 @@
 // A Session runs the view with no terminal.
 import random
 import ./customers { Customer }
+import ./seller { after_tickling_granny, first_day, serve }
 import ./tricks { Trick }
 import ./visit { Visit }
 
@@ -8,6 +9,12 @@ type Player { state: App, session: ui.Session }
 
 fn Player.new(size: (Int, Int) = (80, 24)) -> Player {
   var player = Player { state: App.new(1), session: ui.Session.new(size) }
+  _ = player.screen()
+  player
+}
+
+fn Player.of(take state: App) -> Player {
+  var player = Player { state, session: ui.Session.new((80, 24)) }
   _ = player.screen()
   player
 }
@@ -334,7 +341,7 @@ test "Q quits as soon as the takings are up" {
 test "a whole day of random keys can be played and drawn" (seed: u32) {
   set_time_limit(120s)
   var player = at_the_stall(), rng = random.new(seed)
-  keys = ["w", "s", "a", "d", "d", "f", " ", " ", "c", "n", "p", "\r"]
+  keys = ["w", "s", "a", "d", "d", "f", " ", " ", "c", "n", "p", "\r", "\t"]
   while player.state.day.phase is not :closed(_) {
     player.press(keys[rng.below(keys.size)])
     for _ in 0..rng.below(40) { player.state.tick() }
@@ -376,4 +383,50 @@ test "anyone can be first on a later day, and they've watched nothing" {
   }
 
   expect firsts.size == 6
+}
+
+test "Tab swaps who's at the stall, until someone insists and says why" {
+  var player = Player.of(after_tickling_granny())
+  todd = player.screen()
+  expect todd.starts_with("2/6 Todd the tourist  reacts in 680 ms") and todd.contains("Tip now ₺8")
+  player.press("\t")
+  elif = player.screen()
+  expect elif.starts_with("2/6 Little Elif  reacts in 560 ms") and elif.contains("Tip now ₺3")
+  expect elif.contains("Mine! Mine! Mine!") and elif.contains("Delight {meter(2)}")
+  player.press("\t")
+  expect player.screen() == todd
+
+  player.press("\t")
+  _ = serve(edit player.state)
+  insisting = player.screen()
+  expect insisting.starts_with("3/6 Todd") and insisting.contains("I won't go back twice!")
+  player.press("\t")
+  expect player.screen() == insisting
+}
+
+test "Tab does nothing while the window is too small" {
+  var player = Player.of(first_day())
+  player.session.resize((79, 24))
+  _ = player.screen()
+  player.press("\t")
+  expect player.state.day == first_day().day
+}
+
+test "the takings list the turns in order, and then those who were left in line" {
+  var player = Player.of(first_day())
+  player.press("\t")
+  expect player.screen().starts_with("1/6 Todd the tourist")
+  player.press("\raa")
+  player.skip_until(
+    visit => [:move(if visit.cones.on_paddle > 1 { :twist } else { :fetch_cone })],
+    now => now.day.visit.cones.in_stack == 0,
+  )
+
+  expect serve(edit player.state) == 6
+  screen = player.screen()
+  rows = screen.lines()
+  expect rows[6].contains("Todd the tourist    served        0 tricks    ₺6")
+  for i, customer in [Customer.granny, :child, :banker, :critic, :keeper] {
+    expect rows[7 + i].contains("{customer.title.pad_end(20)}no cones were left")
+  }
 }
