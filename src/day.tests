@@ -1,3 +1,5 @@
+import ./mood { Mood }
+
 // Plays a whole day, asking `player` for its moves before each tick.
 fn play_day(seed: Int, player: fn(Visit) -> List<Move>) -> Day {
   var day = Day.new(seed)
@@ -132,4 +134,63 @@ test "any of the 720 orders can come up" {
   }
 
   expect orders.size == 720 and orders.all(order => order.sorted() == [0, 1, 2, 3, 4, 5])
+}
+
+// Someone in a plain model of the line, with what they've gained and lost so far.
+data Waiter {
+  customer: Customer,
+  favorite: Trick,
+  seen: List<Trick> = [],
+  delight: Int = 10,
+  ticks: Int = 0,
+  was_sent_back: Bool = false,
+}
+
+fn expect_to_start_as(mood: Mood, waiter: Waiter) {
+  expect mood.delight == waiter.delight and mood.tricks.is_empty()
+  expect mood.patience == waiter.customer.patience - min(waiter.ticks / 10, 75)
+  for trick in Trick.all {
+    full = trick.worth * if trick == waiter.favorite { 2 } else { 1 }
+    expect mood.worth(trick) == if waiter.seen.has(trick) { full / 2 } else { full }
+  }
+}
+
+test "with any swaps and any play, a day follows a plain model of the line" (seed: u32) {
+  var rng = random.new(seed), day = Day.new(seed, is_shuffled: true), turns = List<Customer>()
+  var queue = day.line.guests.map(it => Waiter { customer: it.customer, favorite: it.favorite })
+  moves = [Move.swing(:up), :swing(:down), :swing(:back), :swing(:forward), :flip, :twist, :offer]
+  while day.phase is :greeting(_) {
+    due = queue[0].customer
+    for _ in 0..rng.below(4) {
+      day.swap()
+      if queue.size > 1 and not queue[0].was_sent_back { queue.swap(0, 1) }
+      for _ in 0..rng.below(30) { day.tick() }
+    }
+
+    current = queue.remove(0)
+    expect day.visit.customer == current.customer
+    expect_to_start_as(day.visit.mood, current)
+    turns.push(current.customer)
+    day.begin_teasing()
+    var ticks = 0
+    while day.phase is :teasing {
+      if rng.below(30) == 0 { day.play(moves[rng.below(moves.size)]) }
+      day.swap()
+      day.tick()
+      ticks += 1
+    }
+
+    if not queue.is_empty() {
+      edit watcher = queue[0]
+      watcher.was_sent_back = watcher.customer == due
+      watcher.seen.extend(day.visit.mood.tricks)
+      watcher.ticks += ticks
+      if day.visit.ending == :served { watcher.delight += day.visit.mood.delight / 5 }
+    }
+
+    while day.phase is :farewell(_) { day.tick() }
+  }
+
+  expect day.receipts.map(receipt => receipt.customer) == turns
+  expect queue.is_empty() or day.visit.cones.in_stack == 0
 }

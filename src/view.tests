@@ -1,7 +1,7 @@
 // A Session runs the view with no terminal.
 import random
 import ./customers { Customer }
-import ./seller { after_tickling_granny, first_day, serve }
+import ./seller { after_tickling_granny, first_day, perform, serve, serve_with }
 import ./tricks { Trick }
 import ./visit { Visit }
 
@@ -429,4 +429,20 @@ test "the takings list the turns in order, and then those who were left in line"
   for i, customer in [Customer.granny, :child, :banker, :critic, :keeper] {
     expect rows[7 + i].contains("{customer.title.pad_end(20)}no cones were left")
   }
+}
+
+test "greetings, pauses and a window that's too small cost the line no patience" {
+  var player = Player.of(first_day())
+  player.wait(50)
+  expect perform(edit player.state, :nose_tickler) == 20
+  player.press("p")
+  player.wait(50)
+  player.press("p")
+  player.session.resize((79, 24))
+  _ = player.screen()
+  player.wait(50)
+  player.session.resize((80, 24))
+  expect serve_with(edit player.state, patience: 750 - 259) == 8
+  player.wait(50)
+  expect player.state.day.visit.mood.patience == 525
 }
