@@ -1,6 +1,6 @@
 // What's said about the play: the customer's remarks, the latest result and the advice.
 import ./day { Day }
-import ./mood { max_delight }
+import ./mood { Mood, max_delight }
 import ./scene { reaction_ticks, restless_ticks }
 import ./tricks { Trick }
 import ./visit { Visit }
@@ -81,7 +81,8 @@ pub fn banner(visit: Visit) -> Banner? {
   }
 
   heart = if last.trick == visit.mood.favorite { " ♥" } else { "" }
-  Banner { text: "{last.trick.title}!{points}{heart}", is_good: true }
+  seen = if visit.mood.watched.has(last.trick) { " (seen from the line)" } else { "" }
+  Banner { text: "{last.trick.title}!{points}{heart}{seen}", is_good: true }
 }
 
 pub table Cue | text: Str {
@@ -132,6 +133,12 @@ pub fn advice(day: Day) -> Text {
 
   if not mood.tricks.has(mood.favorite) { return "♥ {how_to(mood.favorite)}" }
 
-  fresh = Trick.all.first_where(trick => not mood.tricks.has(trick))
+  fresh = suggestion(mood)
   if fresh is some(trick) { how_to(trick) } else { "They've seen it all. Enter serves the scoop." }
+}
+
+// A fresh trick, and one that they haven't watched if there is any.
+fn suggestion(mood: Mood) -> Trick? {
+  fresh = Trick.all.filter(trick => not mood.tricks.has(trick))
+  fresh.first_where(trick => not mood.watched.has(trick)) else fresh.first()
 }

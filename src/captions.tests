@@ -1,5 +1,6 @@
 import random
 import ./customers { Customer }
+import ./seller { first_day, perform, serve }
 import ./stage { dodge, finish, visit_with, wait, wait_until }
 import ./visit { Move }
 
@@ -136,4 +137,26 @@ test "a miss during an offer gets no banner or remark, and isn't on the receipt"
   }
 
   expect has_missed and day.receipts[0].different_tricks == 0 and day.tips() == 4
+}
+
+test "after the favorite, the advice suggests unwatched tricks before watched ones" {
+  var game = first_day(todds_favorite: :nose_tickler)
+  for trick in [Trick.sky_high, :nose_tickler] { _ = perform(edit game, trick) }
+  _ = serve(edit game)
+  game.obey(:proceed)
+  expect advice(game.day).starts_with("♥ Nose tickler")
+  _ = perform(edit game, :nose_tickler)
+  expect advice(game.day).starts_with("Limbo")
+  _ = perform(edit game, :limbo)
+  expect advice(game.day).starts_with("Reel in")
+}
+
+test "a watched trick is suggested once no other is fresh" {
+  var mood = Mood.new(100, :ding_dong, watched: [:sky_high, :limbo]), suggested = List<Trick>()
+  while suggestion(mood) is some(trick) {
+    suggested.push(trick)
+    mood.enjoy(trick)
+  }
+
+  expect suggested.size == 12 and suggested[10..] == [:sky_high, :limbo]
 }

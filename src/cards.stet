@@ -42,11 +42,12 @@ pub fn draw_tricks(edit frame: Frame, mood: Mood) {
   for row, trick in Trick.all {
     (text, style) = marked(trick, mood)
     frame.put(8, 4 + row, text, style)
-    put_right(edit frame, 26, 4 + row, "+{trick.worth}", gold)
+    put_right(edit frame, 26, 4 + row, "+{mood.worth(trick)}", gold)
     frame.put(28, 4 + row, trick.recipe, plain)
   }
 
-  frame.put(8, 17, "♥ is their favorite, worth double. ✓ would be a repeat.", faint)
+  frame.put(8, 17, "Points are for this customer, when fresh. ✓ would be a repeat.", faint)
+  frame.put(8, 18, "♥ is their favorite: doubled. ~ was seen from the line: halved.", faint)
 }
 
 table outcome(ending: Ending) -> Str {

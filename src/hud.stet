@@ -121,10 +121,11 @@ fn draw_captions(edit frame: Frame, day: Day) {
   }
 }
 
-// A trick that this customer has seen is ticked off.
+// A trick that has been done to this customer is ticked off.
 pub fn marked(trick: Trick, mood: Mood) -> (Text, Style) {
   if mood.tricks.has(trick) { return ("✓{trick.title}", ink_on(65, paper)) }
-  if trick == mood.favorite { ("♥{trick.title}", pink) } else { ("·{trick.title}", plain) }
+  if trick == mood.favorite { return ("♥{trick.title}", pink) }
+  if mood.watched.has(trick) { ("~{trick.title}", faint) } else { ("·{trick.title}", plain) }
 }
 
 fn draw_tricks(edit frame: Frame, mood: Mood) {

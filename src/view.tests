@@ -446,3 +446,37 @@ test "greetings, pauses and a window that's too small cost the line no patience"
   player.wait(50)
   expect player.state.day.visit.mood.patience == 525
 }
+
+test "a watched trick is marked until it's ticked off, and its banner says why it's worth less" {
+  var player = Player.of(after_tickling_granny())
+  expect player.screen().contains("~Nose tickler") and player.screen().count("~") == 1
+  _ = perform(edit player.state, :nose_tickler)
+  screen = player.screen()
+  expect screen.contains("Nose tickler! +5 (seen from the line)")
+  expect screen.contains("✓Nose tickler") and not screen.contains("~")
+  _ = perform(edit player.state, :nose_tickler)
+  expect player.screen().contains("Nose tickler again -5") and not player.screen().contains("seen")
+  _ = perform(edit player.state, :sky_high)
+  expect player.screen().contains("Sky high! +8") and not player.screen().contains("seen")
+}
+
+test "the pause card explains ~, and gives each trick's worth to this customer" {
+  var player = Player.of(after_tickling_granny())
+  if each(false, true) { _ = perform(edit player.state, :sky_high) }
+  player.press("p")
+  screen = player.screen()
+  expect screen.contains("~Nose tickler   +5") and screen.contains("Sky high       +8")
+  expect screen.contains("♥Ding dong     +28") and screen.contains("~ was seen from the line")
+}
+
+test "a favorite that was watched keeps its heart" {
+  var player = Player.of(first_day(todds_favorite: :nose_tickler))
+  for _ in 0..2 { _ = perform(edit player.state, :nose_tickler) }
+  _ = serve(edit player.state)
+  expect player.screen().lines()[20].contains("♥Nose tickler") and not player.screen().contains("~")
+  player.press("p")
+  expect player.screen().contains("♥Nose tickler  +10")
+  player.press("p")
+  _ = perform(edit player.state, :nose_tickler)
+  expect player.screen().contains("Nose tickler! +10 ♥ (seen from the line)")
+}
