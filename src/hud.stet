@@ -24,6 +24,7 @@ pub const plain = ink_on(252, paper)
 pub const faint = ink_on(244, paper)
 pub const gold = Style { ..ink_on(220, paper), bold: true }
 pub const pink = ink_on(211, paper)
+const sign = ink_on(223, 88)
 const green = ink_on(114, paper)
 const red = Style { ..ink_on(203, paper), bold: true }
 
@@ -45,7 +46,10 @@ pub fn draw(edit frame: Frame, day: Day, has_captions: Bool) {
   draw_heading(edit frame, day)
   draw_meters(edit frame, day.visit)
   draw_tricks(edit frame, day.visit.mood)
-  if has_captions and day.phase is not :closed(_) { draw_captions(edit frame, day) }
+  if has_captions and day.phase is not :closed(_) {
+    if day.phase is :greeting(_) { draw_line(edit frame, day) } else { draw_next(edit frame, day) }
+    draw_captions(edit frame, day)
+  }
 
   frame.put(0, keys_row, "", plain)
   for (key, action) in keys {
@@ -93,13 +97,37 @@ fn draw_meters(edit frame: Frame, visit: Visit) {
 // These are written on the front of the counter.
 fn draw_cone_counts(edit frame: Frame, day: Day) {
   cones = day.visit.cones
-  sign = ink_on(223, 88)
   is_short = cones.in_stack < day.line.waiting()
   frame.put(2, stage_row + 13, "      DONDURMA", Style { ..ink_on(220, 88), bold: true })
   frame.put(2, stage_row + 14, "stack {cones.in_stack}", Style { ..sign, reverse: is_short })
   frame.put(13, stage_row + 14, "paddle {cones.on_paddle}", sign)
   frame.put(2, stage_row + 15, "hands {cones.in_hand + cones.served}", sign)
   frame.put(13, stage_row + 15, "ground {cones.on_ground.size}", sign)
+}
+
+// A board that's clear of the seller, the paddle and the customer's greeting.
+fn draw_line(edit frame: Frame, day: Day) {
+  left = 13
+  guests = day.line.guests[day.line.turn..]
+  for i, guest in guests {
+    (row, style) = (stage_row + i, Style { ..plain, bold: i == 0 })
+    frame.put(left, row, " {day.line.turn + i + 1} {guest.customer.title}".pad_end(42), style)
+    put_right(edit frame, left + 26, row, "₺{guest.customer.purse}", gold)
+    frame.put(left + 27, row, "♥{guest.favorite.title}", pink)
+  }
+
+  if day.can_swap() {
+    frame.put(left, stage_row + guests.size, " Tab", gold)
+    frame.append(" swaps the first two ", plain)
+  }
+}
+
+// A sign on the awning, cut to fit the corner that no paddle, hand, caption or cone gets to.
+fn draw_next(edit frame: Frame, day: Day) {
+  guest = day.line.next() else return
+  frame.put(0, stage_row, guest.customer.title.pad_end(18), Style { ..sign, bold: true })
+  frame.put(0, stage_row + 1, "♥{guest.favorite.title}".pad_end(14), sign)
+  frame.put(0, stage_row + 2, "₺{guest.customer.purse}".pad_end(6) + "up next", sign)
 }
 
 fn draw_captions(edit frame: Frame, day: Day) {

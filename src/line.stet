@@ -94,6 +94,8 @@ pub fn Line.new(order: [Customer], edit rng: random.Rng) -> Line {
 
 pub fn Line.at_stall(self) -> read Guest { @guests[@turn] }
 
+pub fn Line.next(self) -> read Guest? { @guests.get(@turn + 1) }
+
 // How many are in line behind whoever is at the stall.
 pub fn Line.waiting(self) -> Int { @guests.size - 1 - @turn }
 

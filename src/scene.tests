@@ -158,3 +158,36 @@ test "from anywhere, a cone falls to the ground, and keeps its slant unless that
     }
   }
 }
+
+// Every scoop and grip that any swings, flips and fetches can bring about.
+fn paddle_positions() -> Set<(Point, Point)> {
+  var seen = Set.of([paddle.Paddle.new()]), unexplored = seen.keys()
+  while unexplored.pop() is some(from) {
+    var moved = List.filled(7, from)
+    for i, direction in paddle.Direction.all { moved[i].swing(direction) }
+    moved[4].flip()
+    moved[5].glide(is_fetching: false)
+    moved[6].glide(is_fetching: true)
+    for to in moved {
+      if not seen.has(to) { unexplored.push(to) }
+      seen.add(to)
+    }
+  }
+
+  Set.of(seen.map(it => (it.tip, it.grip())))
+}
+
+test "no paddle, however full, and no cone that it drops gets behind the sign for who's next" {
+  var picture = Picture.new(_ => 0)
+  for (tip, grip) in paddle_positions() {
+    picture.line(sellers_hands, tip, 1)
+    picture.stamp(grip.moved(-2, 0), art.fallen_cone, ink_of)
+    for wobble in 0..2 { paint_treat(edit picture, tip, grip.moved(wobble, 0), 4) }
+  }
+
+  var frame = Frame.new((80, 18))
+  picture.show(edit frame, 0)
+  for row, width in [18, 14, 13] {
+    expect frame.text().lines()[row].starts_with(" ".repeat(width))
+  }
+}

@@ -1,7 +1,7 @@
 // A Session runs the view with no terminal.
 import random
 import ./customers { Customer }
-import ./seller { after_tickling_granny, first_day, perform, serve, serve_with }
+import ./seller { after_tickling_granny, first_day, perform, see_off, serve, serve_with }
 import ./tricks { Trick }
 import ./visit { Visit }
 
@@ -479,4 +479,58 @@ test "a favorite that was watched keeps its heart" {
   player.press("p")
   _ = perform(edit player.state, :nose_tickler)
   expect player.screen().contains("Nose tickler! +10 ♥ (seen from the line)")
+}
+
+test "before each turn, the screen shows the line in order, with purses and favorites" {
+  var player = Player.of(first_day(todds_favorite: :nose_tickler))
+  for i, entry in [
+    "1 Granny Nermin       ₺40 ♥Ding dong",
+    "2 Todd the tourist    ₺60 ♥Nose tickler",
+    "3 Little Elif         ₺30 ♥Ding dong",
+    "4 Kemal the banker   ₺100 ♥Ding dong",
+    "5 Madame the critic   ₺80 ♥Ding dong",
+    "6 Volkan, goalkeeper ₺100 ♥Ding dong",
+  ] {
+    expect player.screen().lines()[2 + i].contains(entry)
+  }
+
+  _ = serve(edit player.state)
+  player.press("\t")
+  screen = player.screen()
+  expect screen.lines()[2].contains("2 Little Elif         ₺30 ♥Ding dong")
+  expect screen.lines()[3].contains("3 Todd the tourist    ₺60 ♥Nose tickler")
+  expect screen.lines()[6].contains("6 Volkan") and not screen.contains("Granny")
+}
+
+test "Tab is mentioned just when it works" {
+  var player = Player.of(first_day())
+  swapped_turn = each(0..5)
+  for turn in 0..6 {
+    if turn == swapped_turn { player.press("\t") }
+    expect player.screen().contains("Tab") == (turn != swapped_turn + 1 and turn != 5)
+    player.press("p")
+    expect not player.screen().contains("Tab")
+    player.press("p\r\r")
+    expect not player.screen().contains("Tab")
+    player.skip_until(_ => [], now => now.day.phase is :farewell(_))
+    expect not player.screen().contains("Tab")
+    _ = see_off(edit player.state)
+  }
+
+  expect not player.screen().contains("Tab")
+}
+
+test "during a turn, the screen shows who's next, with their purse and favorite" {
+  var player = Player.of(first_day(todds_favorite: :nose_tickler))
+  player.press("\r")
+  screen = player.screen()
+  expect screen.lines()[2].starts_with("Todd the tourist") and not screen.contains("Elif")
+  expect screen.lines()[3].starts_with("♥Nose tickler")
+  expect screen.lines()[4].starts_with("₺60   up next")
+
+  _ = serve(edit player.state)
+  player.press("\t\r")
+  expect player.screen().lines()[2].starts_with("Todd the tourist")
+  var last = at_the_stall_with(:keeper)
+  expect not last.screen().contains("up next")
 }
