@@ -24,6 +24,18 @@ pub table ink_of(letter: u8) -> Ink {
   else => panic("a sprite has a letter with no color")
 }
 
+// The same color, a step darker. The terminal numbers a cube of colors from 16, six to a side, and
+// its grays from 232.
+pub fn in_shadow(ink: Ink) -> Ink {
+  if ink >= 232 { return max(ink - 4, 232) }
+  var darker = ink
+  for step in [u8(36), 6, 1] {
+    if (ink - 16) / step % 6 > 0 { darker -= step }
+  }
+
+  darker
+}
+
 const sky: [Ink; 8] = [17, 17, 17, 18, 18, 54, 54, 90]
 const pavement_y = 32
 
@@ -176,4 +188,13 @@ pub const torso = """
   .XXXXXXXX
   .XXXXXXXX
   .XXXXXXXS
+  """
+
+// The next in line is farther off. X is the shirt, and Z the trousers.
+pub const distant_body = """
+  .XXXXX.
+  XXXXXXX
+  SXXXXXS
+  .ZZ.ZZ.
+  .ZZ.ZZ.
   """

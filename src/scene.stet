@@ -1,5 +1,6 @@
 // Paints the stall, the paddle and the customer.
-import ./art { Face, ink_of }
+import ./art { Face, in_shadow, ink_of }
+import ./customers { Customer }
 import ./day { Day, arrival_ticks, farewell_ticks }
 import ./geometry { Point }
 import ./hand
@@ -10,6 +11,9 @@ import ./visit { Visit }
 const sellers_hands = Point { x: 13, y: 20 }
 const counter_y = 25
 const shoes_y = 33
+
+// The next in line stands at the back of the pavement, between two of the paddle's stations.
+const watchers_neck = Point { x: 31, y: 27 }
 
 // How long a trick stays on the customer's face, and on the screen.
 pub const reaction_ticks = 36
@@ -24,8 +28,17 @@ const ghostly: [Ink; 3] = [61, 61, 61]
 const papery: [Ink; 3] = [231, 231, 252]
 
 pub fn paint(day: Day) -> Picture {
-  visit = day.visit
   var picture = Picture.new(at => art.backdrop(at))
+  if day.phase is not :closed(_) and day.line.next() is some(next) {
+    paint_watcher(edit picture, next.customer, day.visit)
+  }
+
+  paint_foreground(edit picture, day)
+  picture
+}
+
+fn paint_foreground(edit picture: Picture, day: Day) {
+  visit = day.visit
   paint_stall(edit picture, visit)
   if day.phase is not :closed(_) { paint_customer(edit picture, day) }
   for at in visit.cones.on_ground { picture.stamp(at.moved(-2, 0), art.fallen_cone, ink_of) }
@@ -39,7 +52,6 @@ pub fn paint(day: Day) -> Picture {
 
   paint_paddle(edit picture, visit)
   if day.phase is not :closed(_) { paint_hand(edit picture, day) }
-  picture
 }
 
 fn paint_stall(edit picture: Picture, visit: Visit) {
@@ -140,6 +152,43 @@ pub fn expression(visit: Visit) -> Face {
   if visit.mood.patience < restless_ticks { :bored } else { :curious }
 }
 
+fn watchers_expression(visit: Visit) -> Face {
+  if visit.reaction is some(last) and last.age < reaction_ticks {
+    if last.is_fresh { :laughing } else { :bored }
+  } else {
+    :curious
+  }
+}
+
+fn paint_watcher(edit picture: Picture, customer: Customer, visit: Visit) {
+  look = art.look(customer)
+  picture.stamp(watchers_neck.moved(-3, 0), art.distant_body, l => in_shadow(ink_of(match l {
+    'X' => look.shirt
+    'Z' => look.trousers
+    else => l
+  })))
+
+  paint_head(edit picture, watchers_neck, look, watchers_expression(visit), visit, in_shadow)
+}
+
+fn paint_head(
+  edit picture: Picture,
+  neck: Point,
+  look: art.Look,
+  face: Face,
+  visit: Visit,
+  lit: fn(Ink) -> Ink,
+) {
+  // They shake with laughter.
+  bob = if face is :laughing and visit.reaction is some(last) { last.age / 4 % 2 } else { 0 }
+  skin: Ink = if face is :furious { 203 } else { ink_of('S') }
+  picture.stamp(neck.moved(-3, bob - 6), art.face(face), l => {
+    lit(if l == 'F' { skin } else { ink_of(l) })
+  })
+
+  picture.stamp(neck.moved(-5, bob - 10), look.hair, l => lit(ink_of(l)))
+}
+
 fn paint_customer(edit picture: Picture, day: Day) {
   look = art.look(day.visit.customer)
   face = expression(day.visit)
@@ -159,17 +208,7 @@ fn paint_customer(edit picture: Picture, day: Day) {
   }
 
   picture.stamp(neck.moved(-4, 0), art.torso, l => ink_of(if l == 'X' { look.shirt } else { l }))
-
-  // They shake with laughter.
-  bob = if face is :laughing and day.visit.reaction is some(last) { last.age / 4 % 2 } else { 0 }
-  skin: Ink = if face is :furious { 203 } else { ink_of('S') }
-  picture.stamp(neck.moved(-3, bob - 6), art.face(face), l => if l == 'F' {
-    skin
-  } else {
-    ink_of(l)
-  })
-
-  picture.stamp(neck.moved(-5, bob - 10), look.hair, ink_of)
+  paint_head(edit picture, neck, look, face, day.visit, ink => ink)
 
   for side in 0..2 {
     picture.line(neck.moved(-4, 2 + side), wrist.moved(0, side), ink_of(look.shirt))

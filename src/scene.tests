@@ -1,6 +1,6 @@
+import random
 import extra/tui { Frame }
 import ./cones { Cones, fits_in_picture }
-import ./customers { Customer }
 import ./hud
 import ./stage { dodge, finish, visit_with, wait_until }
 import ./visit { Move }
@@ -189,5 +189,67 @@ test "no paddle, however full, and no cone that it drops gets behind the sign fo
   picture.show(edit frame, 0)
   for row, width in [18, 14, 13] {
     expect frame.text().lines()[row].starts_with(" ".repeat(width))
+  }
+}
+
+test "the next in line laughs at a fresh trick, and is bored by a repeat" {
+  var day = Day.new(1)
+  day.begin_teasing()
+  (cheek, eyelid) = (watchers_neck.moved(-3, -4), watchers_neck.moved(-3, -5))
+  (blush, black) = (in_shadow(ink_of('P')), ink_of('K'))
+  for is_fresh in [true, false] {
+    while day.visit.reach.hand.pose is not :lunging(5) { day.tick() }
+    expect not has_ink(paint(day), cheek, blush) and not has_ink(paint(day), eyelid, black)
+    day.play_and_wait([:flip], 5)
+    expect has_ink(paint(day), cheek, blush) == is_fresh
+    expect has_ink(paint(day), eyelid, black) == not is_fresh
+  }
+}
+
+test "whoever is next is drawn in their own hair and shirt, and nobody watches the last turn" {
+  var day = Day.new(each(0..6), is_shuffled: true)
+  while day.phase is :greeting(_) {
+    if day.line.turn % 3 == 0 { day.swap() }
+    day.begin_teasing()
+    painted = paint(day)
+    for customer in Customer.all {
+      look = art.look(customer)
+      is_next = day.line.next()?.customer == customer
+      expect has_ink(painted, watchers_neck, in_shadow(ink_of(look.shirt))) == is_next
+      if is_next {
+        // The top of the hair may be behind the paddle.
+        for right, letter in look.hair.lines()[3].bytes {
+          at = watchers_neck.moved(right - 5, -7)
+          expect letter == '.' or has_ink(painted, at, in_shadow(ink_of(letter)))
+        }
+      }
+    }
+
+    day.play(:offer)
+    while day.phase is :teasing | :farewell(_) { day.tick() }
+  }
+}
+
+test "the next in line never hides the paddle, the customer or a dropped cone" (seed: u32) {
+  var rng = random.new(seed), day = Day.new(seed, is_shuffled: true)
+  moves = [
+    Move.swing(:up),
+    :swing(:down),
+    :swing(:back),
+    :swing(:forward),
+    :flip,
+    :twist,
+    :fetch_cone,
+  ]
+  day.begin_teasing()
+  day.play(:swing(:back))
+  for _ in 0..6 {
+    day.play_and_wait([moves[rng.below(moves.size)], moves[rng.below(moves.size)]], rng.below(25))
+
+    // Whatever they had hidden would show if it were all painted again, over them.
+    painted = paint(day)
+    var again = copy painted
+    paint_foreground(edit again, day)
+    expect again == painted
   }
 }
