@@ -16,6 +16,11 @@ const introduction = [
   "",
   "Fresh tricks delight. Repeats bore.",
   "Serve before their patience runs out!",
+  "",
+  "The next in line watches, warms up and",
+  "loses patience. Tricks they've seen (~)",
+  "are worth half. Before a turn, Tab lets",
+  "them go first.",
 ]
 
 fn draw_card(edit frame: Frame, left: Int, top: Int, size: (Size, Size), title: Str, prompt: Str?) {
@@ -33,8 +38,8 @@ fn draw_card(edit frame: Frame, left: Int, top: Int, size: (Size, Size), title: 
 }
 
 pub fn draw_title(edit frame: Frame) {
-  draw_card(edit frame, 34, 4, (45, 13), "ALMOST YOUR ICE CREAM", "Enter opens the stall")
-  for row, line in introduction { frame.put(37, 6 + row, line, plain) }
+  draw_card(edit frame, 34, 2, (45, 18), "ALMOST YOUR ICE CREAM", "Enter opens the stall")
+  for row, line in introduction { frame.put(37, 4 + row, line, plain) }
 }
 
 pub fn draw_tricks(edit frame: Frame, mood: Mood) {

@@ -169,8 +169,9 @@ test "the game's keys do nothing while the window is too small" {
 
 test "the title card comes first, and Enter opens the stall" {
   var player = Player.new()
-  player.press("pwf c")
+  player.press("pwf c\t")
   expect player.screen().contains("ALMOST YOUR ICE CREAM")
+  expect player.screen().contains("The next in line watches")
   player.press("\r")
   expect player.screen().contains("Be gentle, dear.")
 }

@@ -32,8 +32,10 @@ fn main() {
   wait_for(terminal, edit screen, "ALMOST YOUR ICE CREAM")
   terminal.add("\r".bytes)
   wait_for(terminal, edit screen, "Enter begins")
+  terminal.add("\t".bytes)
+  wait_for(terminal, edit screen, "1/6 Todd")
   terminal.add("\r".bytes)
-  wait_for(terminal, edit screen, "Snatched! Half tip ₺2")
+  wait_for(terminal, edit screen, "Snatched! Half tip ₺3")
   terminal.add("q".bytes)
 
   // Read to the end, since it can't end while the terminal's buffer is full.
