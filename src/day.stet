@@ -32,12 +32,19 @@ pub type Day {
   claim @visit.customer == @line.at_stall().customer
 
   // A turn starts as the line left its customer, and the teasing only uses up their patience.
-  claim if @phase is :greeting(_) { @visit == visit_for(@line.at_stall(), @visit.cones) }
+  claim if @phase is :greeting(_) {
+    @visit.cones.in_hand == 0 and @visit == visit_for(@line.at_stall(), @visit.cones)
+  }
+
   claim @visit.mood.patience <= @line.at_stall().mood().patience
 
   // Nobody tips twice, or without their ice cream.
   claim @receipts.size == @line.turn + if @phase is :greeting(_) | :teasing { 0 } else { 1 }
   claim every i, receipt in @receipts { receipt.customer == @line.guests[i].customer }
+  claim every i in 0..@receipts.size {
+    every j in 0..i { @receipts[i].customer != @receipts[j].customer }
+  }
+
   claim every receipt in @receipts { receipt.tip == 0 or receipt.ending is :served | :snatched }
 
   // The receipt of a visit that has ended is true to it, and no receipt is ever rewritten.
@@ -151,6 +158,11 @@ pub fn Day.tick(edit self) {
     @phase is :greeting(_)
       and @visit.mood.tricks.is_empty()
       and @visit.mood == @line.at_stall().mood()
+  }
+
+  // A visit and its farewell only ever get nearer their end.
+  claim if old @phase is :teasing | :farewell(_) and @phase is :teasing | :farewell(_) {
+    ticks_left(@visit, @phase) < ticks_left(old @visit, old @phase)
   }
 
   // The takings' two seconds start from nothing, however the stall closes, and pass a tick at a

@@ -27,6 +27,8 @@ pub type Guest {
 
 // The mood that they would start their turn in.
 pub fn Guest.mood(self) -> Mood {
+  claim never panics
+
   claim result.tricks.is_empty() and result.favorite == @favorite
 
   // They've seen it, they're warmed up, and they've been waiting.
@@ -41,9 +43,9 @@ pub fn Guest.mood(self) -> Mood {
   // Whatever they've watched, nobody starts more than half won over, or about to be annoyed.
   claim 10 <= result.delight <= 50 and 250 <= result.patience <= @customer.patience
 
-  var tricks = List<Trick>(), warmth = 0, ticks = 0
+  tricks = Trick.all.filter(trick => @watched.any(show => show.tricks.has(trick)))
+  var warmth = 0, ticks = 0
   for show in @watched {
-    tricks.extend(show.tricks)
     if show.ending is :served { warmth += show.delight / delight_per_warmth }
     ticks += show.ticks
   }
@@ -75,7 +77,10 @@ pub type Line {
     }
   }
 
-  claim if @turn < 5 { @guests[@turn].place != @guests[@turn + 1].place }
+  // Someone has only moved up if the other has been sent back.
+  claim if @turn < 5 {
+    (@guests[@turn].place > @turn) == (@guests[@turn + 1].place == @turn)
+  }
 
 pub fn Line.new(order: [Customer], edit rng: random.Rng) -> Line {
   proved require is_permutation(order, Customer.all)
