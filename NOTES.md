@@ -52,18 +52,16 @@ None.
 - A cone that's twisted off while it's above the scoop, even at a slant, is always a Dunce cap.
 - Dropped cones fall at different slants, and may overlap. One that reaches a side of the picture
   drops straight down from there.
-- A trick is fresh again for each new customer, even if they watched it. All six favorites are drawn
-  at random as a day begins, and a new day forgets all that anyone watched.
+- A trick is fresh again for each new customer. All six favorites are drawn at random as a day
+  begins.
 - The first day's order is Granny, Todd, Elif, Kemal, Madame and Volkan. Any order can come up on a
   later day.
 - Watching a snatch, or any other ending but serving, warms nobody up. Greetings, farewells, pauses
   and a window that's too small cost the line no patience.
 - The patience meter is measured against a customer's full patience, so it can start short.
-- Tab only works while the game waits for Enter to begin a turn, and not for the last customer. It
-  costs nothing, moves no cone and draws no new favorite. Only the title card mentions it at any
-  other time.
-- Whoever has been sent back when the teasing begins insists on the next turn. They say why in
-  place of their greeting, whether or not Tab is pressed.
+- The screen mentions Tab only when it works, except that the title card explains it.
+- A customer who insists on their turn says why in place of their greeting, whether or not Tab is
+  pressed.
 - A watched trick's banner says that they'd seen it from the line, unless it's a repeat. The pause
   card's worths already count the favorite's doubling and a watched trick's halving.
 - The advice suggests the favorite, then unwatched tricks, and then watched ones. While a hand holds

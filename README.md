@@ -1,7 +1,7 @@
 # Almost Your Ice Cream
 A terminal game about selling Turkish ice cream. Each customer's hand chases where the cone was a
 moment ago. Tease them with a long paddle and nested cones, and hand over the scoop before their
-delight turns to annoyance. A day is six customers, each quicker than the last, and twenty cones.
+delight turns to annoyance. A day is a line of six customers, and twenty cones.
 
     stet build
     tmp/main
@@ -16,7 +16,8 @@ It needs a UTF-8 terminal of at least 80 by 24, and looks best with 256 colors.
 | Space | Twist off the outer cone or napkin |
 | C, N | Fetch another cone (three fit), or a napkin |
 | Enter | Begin, or hold the scoop out to serve it. Any other move withdraws the offer |
-| P or ? | Pause, and list the twelve tricks |
+| Tab | Before a turn, swap the customer at the stall with the next in line |
+| P or ? | Pause, and list the twelve tricks, with what each is worth to this customer |
 | Q | Quit |
 
 Hold still, and the hand winds up and lunges. **Dodge** at `NOW!` and it closes on air, but move too
@@ -29,6 +30,21 @@ drains away once their patience has run out, so leave about three seconds for se
 scores while your offer stands, so a fumbled handover is neither fined nor paid for.
 
 The day ends with its takings. After two seconds, Enter starts another.
+
+## The line
+All six line up as a day begins. On the first day each is quicker than the last, and later days are
+shuffled. The line is shown before each turn, with everyone's purse and favorite.
+
+Only the next in line watches a turn, and it changes their own:
+- **They've seen it.** A trick that scored while they watched (~) is worth half, though it's still
+  fresh, and a favorite still doubles that.
+- **They're warmed up.** Their delight starts at 10, plus a fifth of the final delight of each
+  customer whom they watched being served.
+- **They've been waiting.** Their patience starts shorter by a tenth of the teasing that they
+  watched, and by three seconds at most.
+
+Before a turn, Tab swaps the first two, and Tab again swaps them back. Whoever is sent back watches
+that turn too, remembers all that they've watched, and then insists on their own.
 
 ## What's proved
 The proofs cover the rules, for every order of moves and ticks, and they count time in ticks. That a
@@ -56,10 +72,21 @@ tick takes 40 ms, that each key makes its move, and what's drawn are only tested
 - **Every cone on the ground is inside the picture,** with room for six pixels by three, as it falls
   and where it lies (src/cones.stet). That it's drawn in just that room, and the path that it falls
   by, are only tested.
- delight, and repeats wear it down,** unless it's already full or gone. The
-  favorite counts double, and each repeat of a trick costs five points more than the last. Without a
-  trick, delight never rises, and it holds while there's patience left (src/mood.stet and
-  `Visit.tick`). Each trick's worth, and how fast delight drains, are only tested.
+- **Fresh tricks build delight, and repeats wear it down,** unless it's already full or gone. The
+  favorite counts double, a watched trick half, and each repeat of a trick costs five points more
+  than the last. Without a trick, delight never rises during a turn, and it holds while there's
+  patience left (src/mood.stet and `Visit.tick`). Each trick's worth, and how fast delight drains,
+  are only tested.
+- **A customer is changed only by the turns that they watched as next in line,** and starts with
+  just the delight, patience and watched tricks that the three rules above give. Nobody starts with
+  a delight above 50, or with under ten seconds of patience. A favorite lasts all day, and a new day
+  forgets all that anyone watched (src/line.stet, src/day.stet and src/app.stet).
+- **Everyone gets exactly one turn a day,** unless the cones run out, and nobody is sent back for
+  two turns. The first day's line starts in the usual order (src/line.stet and src/day.stet). That
+  later days are shuffled, and that any order can come up, are only tested.
+- **Pressing Tab twice leaves the game as it was.** Tab swaps the first two just when the game is
+  waiting to begin a turn, for someone who isn't last and wasn't sent back for the turn before. It
+  moves no cone, and at any other time it changes nothing (src/line.stet and src/app.stet).
 - **The tip is earned by timing.** A visit ends as served just when a hand has hold of an offered
   scoop, and as snatched when it has held one that isn't offered for a reaction delay, unless a twist
   comes first. A customer storms off just when their delight is gone, they've been annoyed for three
@@ -80,8 +107,9 @@ tick takes 40 ms, that each key makes its move, and what's drawn are only tested
 ## What's only tested
 Besides those named above: that every trick can be done on every customer, the timing of dodges,
 that each customer takes as long to react by the clock as the screen says, that the game waits while
-the window is too small, and that the counts, meters, captions and takings match the game. A few of
-the remarks and hints, the higher ranks and most of the artwork have no test.
+the window is too small, that the counts, meters, captions, line and takings match the game, and
+that the next in line is drawn, reacts and hides nothing. A few of the remarks and hints, the higher
+ranks and most of the artwork have no test.
 
 ## What's checked as it runs
 The drawing code's indexes and arithmetic, and that each letter of a sprite has a color.
