@@ -1,6 +1,7 @@
 // What the player can ask for, and the state that outlasts a day. This module knows nothing about
 // the screen.
 import random
+import ./customers { Customer }
 import ./day { Day }
 import ./line { has_swapped }
 import ./visit { Move }
@@ -24,7 +25,11 @@ pub type App {
     if old @best is some(before) { @best is some(now) and now >= before }
   }
 
-pub fn App.new(seed: Int) -> App { App { day: Day.new(seed), rng: random.new(seed) } }
+pub fn App.new(seed: Int) -> App {
+  claim result.day.line.guests.map(guest => guest.customer) == Customer.all
+
+  App { day: Day.new(seed), rng: random.new(seed) }
+}
 
 pub fn App.tick(edit self) {
   claim never panics
