@@ -1,7 +1,10 @@
 # Notes
 
 ## Open questions
-None.
+- **Should a close shave let a repeat raise delight?** Every close shave is meant to pay 6 more, but
+  a first repeat only costs 5, and no repeat costs more delight than is left. The full 6 would make
+  those repeats free or profitable, against rule 4. For now rule 4 wins, on just those dodges: the
+  customer ends one point lower than before, or stays at 0. So a first repeat is -1, and not +1.
 
 ## Rules that must always hold
 1. **Customers don't cheat.** A hand reaches using only what its owner saw at least one reaction
@@ -28,6 +31,11 @@ None.
 11. **Everyone gets exactly one turn a day,** unless the cones run out, and nobody is sent back for
     two turns.
 12. **Pressing Tab twice leaves the game as it was.**
+13. **A close shave comes only from a miss that scores, and pays once.** It's one where the hand
+    would have caught the cone, had that stayed where it was two ticks before the hand closed. It
+    leaves 6 more points of delight than the same dodge otherwise would, never doubled or halved, as
+    far as the limit of 100 and rule 4 allow.
+14. **A trick that isn't a close shave gets none of those points.**
 
 ## Other rules
 - A customer only lunges at a cone that they've seen hold still. They don't reach for a bare scoop,
@@ -49,6 +57,9 @@ None.
 - If a miss fits several tricks, the order is False promise, Ding dong, Somersault, and then the
   direction in which the cone went farthest. It's a Somersault if the cone has turned at all from
   how the customer saw it, and a False promise only if they saw it held out, upright and at rest.
+- Any miss that scores can be a close shave: a repeat, a fetch, or a cone that was only passing
+  through the spot where the hand closed. The screen says so even if it gained no points, and stops
+  when another trick or the visit's ending replaces the banner.
 - A cone that's twisted off while it's above the scoop, even at a slant, is always a Dunce cap.
 - Dropped cones fall at different slants, and may overlap. One that reaches a side of the picture
   drops straight down from there.
