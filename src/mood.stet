@@ -7,6 +7,7 @@ pub type Delight = Int where 0 <= it <= max_delight
 
 const starting_delight = 10
 const cost_per_repeat = 5
+pub const close_shave_bonus = 6
 
 // Once patience has run out, a point of delight is lost this often.
 const ticks_per_point = 3
@@ -86,18 +87,33 @@ pub spec fn is_moved_by(trick: Trick, before: Mood, after: Mood) -> Bool {
   }
 }
 
-pub fn Mood.enjoy(edit self, trick: Trick) {
+pub fn Mood.enjoy(edit self, trick: Trick, is_close_shave: Bool = false) {
   claim is_moved_by(trick, old self, self)
   claim @tricks == old @tricks + [trick] and @patience == old @patience
   claim @favorite == old @favorite and @watched == old @watched
 
   // A fresh trick adds its worth to them, and each repeat costs five points more than the last.
-  claim @delight
-    == if (old @tricks).has(trick) {
-      max(old @delight - 5 * (old @tricks).count_of(trick), 0)
-    } else {
-      min(old @delight + @worth(trick), 100)
-    }
+  spec is_repeat = (old @tricks).has(trick)
+  spec usual = if is_repeat {
+    max(old @delight - 5 * (old @tricks).count_of(trick), 0)
+  } else {
+    min(old @delight + (old self).worth(trick), 100)
+  }
+
+  claim if not is_close_shave { @delight == usual }
+
+  // A close shave leaves six points more, unless a repeat would then fail to wear delight down.
+  claim if is_close_shave {
+    @delight
+      == if is_repeat and usual + 6 >= old @delight {
+        max(old @delight - 1, 0)
+      } else {
+        min(usual + 6, 100)
+      }
+  }
+
+  // Holding your nerve never does worse than dodging early.
+  claim usual <= @delight <= usual + 6
 
   // Only a fresh trick buys time, and it uses one up.
   claim if (old @tricks).has(trick) {
@@ -109,7 +125,11 @@ pub fn Mood.enjoy(edit self, trick: Trick) {
 
   repeats = @tricks.count(earlier => earlier == trick)
   change = if repeats == 0 { @worth(trick) } else { -cost_per_repeat * repeats }
-  @delight = (@delight + change).clamp(0, max_delight)
+
+  // However close the shave, a repeat costs at least a point.
+  ceiling = if repeats == 0 { max_delight } else { max(@delight - 1, 0) }
+  bonus = if is_close_shave { close_shave_bonus } else { 0 }
+  @delight = min(max(@delight + change, 0) + bonus, ceiling)
   proof one_more_seen(@tricks, trick)
   @tricks.push(trick)
 }
