@@ -32,6 +32,13 @@ pub fn Reach.step(edit self, now: Sight) {
   @pending.push(now)
 }
 
+// What the eyes were shown this many ticks before the latest step, if they were there by then.
+pub fn Reach.shown(self, ticks_ago: Size) -> Sight? {
+  require ticks_ago < @delay
+
+  @pending[@delay - 1 - ticks_ago]
+}
+
 // **Customers don't cheat.** From any state, show a customer two different futures that last up to
 // their reaction delay. Their hand does just the same in both.
 pub fn hand_ignores_recent_sights(start: Reach, one: [Sight], other: [Sight]) -> Bool {

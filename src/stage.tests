@@ -24,11 +24,11 @@ pub fn wait_until(edit visit: Visit, is_done: fn(Visit) -> Bool) {
   panic("it never happened")
 }
 
-// Makes these moves just before the next lunge lands, and waits for the hand to close.
-pub fn dodge(edit visit: Visit, moves: [Move]) {
-  wait_until(edit visit, now => now.reach.hand.pose is :lunging(5))
+// Makes these moves `lead` ticks before the next lunge lands, and waits for the hand to close.
+pub fn dodge(edit visit: Visit, moves: [Move], lead: Size = 5) {
+  wait_until(edit visit, now => now.reach.hand.pose == :lunging(lead))
   for move in moves { visit.play(move) }
-  wait(edit visit, 5)
+  wait(edit visit, lead)
 }
 
 // Lets the hand catch the cones, and twists out of it.

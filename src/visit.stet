@@ -12,6 +12,9 @@ import ./tricks { Touch, Trick, recognize }
 // How far from the middle of the cones a hand can close, and still catch them.
 const catch_radius = 2
 
+// A dodge is a close shave if the cones were still there to be caught this many ticks earlier.
+pub const close_shave_ticks = 2
+
 // A twist loosens the outer layer for this many ticks. If no hand has it by then, it falls off.
 const twist_ticks = 5
 
@@ -27,7 +30,7 @@ pub type Ending = served | snatched | stormed_off | out_of_cones
 pub type Napkin = absent | wanted | wrapped
 
 // The latest trick, with what it did to the customer's delight, and how many ticks ago that was.
-pub data Reaction { trick: Trick, is_fresh: Bool, change: Int, age: Int = 0 }
+pub data Reaction { trick: Trick, is_fresh: Bool, is_close_shave: Bool, change: Int, age: Int = 0 }
 
 pub type Visit {
   pub readonly customer: Customer,
@@ -159,7 +162,7 @@ pub fn Visit.tick(edit self) {
   // **Serving isn't a trick.** Whatever happens to the hand, an offer that stands is neither fined
   // nor paid for, and there's nothing new to remark on.
   claim if old @ending is none and @paddle.is_offered {
-    @mood == mood_after(old @mood, none)
+    @mood == mood_after(old @mood, none, false)
       and @reaction == (old @reaction).map(last => Reaction { ..last, age: last.age + 1 })
   }
 
@@ -171,10 +174,21 @@ pub fn Visit.tick(edit self) {
       or (@mood.patience < 0 and @mood.delight == (old @mood).delight - 1)
   }
 
-  // The mood changes by one tick of waiting and that trick, and by nothing else.
+  // The mood changes by one tick of waiting and that trick, and by nothing else. So **a close shave
+  // comes only from a miss that scores, and pays once.**
   claim if old @ending is none {
-    @mood == mood_after(old @mood, scored(old self, self))
+    @mood == mood_after(old @mood, scored(old self, self), is_shaved(old self, self))
       and @mood.patience == (old @mood).patience - 1
+  }
+
+  // The reaction is to the latest trick. It has the whole change, and marks just the close shaves.
+  claim match scored(old self, self) {
+    some(touch) => @reaction is some(last)
+      and last.trick == recognize(touch)
+      and last.is_close_shave == is_shaved(old self, self)
+      and last.change == @mood.delight - mood_after(old @mood, none, false).delight
+      and last.age == 0
+    none => @reaction == (old @reaction).map(last => Reaction { ..last, age: last.age + 1 })
   }
 
   // **Each cone goes where the play sends it.**
@@ -218,7 +232,7 @@ pub fn Visit.tick(edit self) {
 
   // A twist that worked has withdrawn any offer by now.
   if touch is some(felt) and not @paddle.is_offered {
-    @react(recognize(felt))
+    @react(recognize(felt), is_close_shave: felt is :air(_, _) and @was_nearly_caught())
   } else if @due_ending() is some(ending) {
     @end(ending)
   }
@@ -246,6 +260,13 @@ fn Visit.let_go(edit self) {
 
 fn Visit.is_hand_on_grip(self) -> Bool {
   @reach.hand.at.distance_to(@paddle.grip()) <= catch_radius
+}
+
+// Whether the hand would have the cones, if they had stayed where they were a moment ago.
+fn Visit.was_nearly_caught(self) -> Bool {
+  @reach.shown(ticks_ago: close_shave_ticks) is some(then)
+    and then.has_cone
+    and @reach.hand.at.distance_to(then.grip) <= catch_radius
 }
 
 // Settles what happens between the hand and the real paddle on this tick.
@@ -299,11 +320,11 @@ fn Visit.unwind_twist(edit self) {
   }
 }
 
-fn Visit.react(edit self, trick: Trick) {
+fn Visit.react(edit self, trick: Trick, is_close_shave: Bool) {
   is_fresh = not @mood.tricks.has(trick)
   before = @mood.delight
-  @mood.enjoy(trick)
-  @reaction = Reaction { trick, is_fresh, change: @mood.delight - before }
+  @mood.enjoy(trick, is_close_shave)
+  @reaction = Reaction { trick, is_fresh, is_close_shave, change: @mood.delight - before }
 }
 
 fn Visit.due_ending(self) -> Ending? {

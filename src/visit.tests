@@ -527,3 +527,81 @@ test "nothing that the player does moves the hand within the reaction delay" (se
     if visit.ending is none and other.ending is none { expect other.reach.hand == visit.reach.hand }
   }
 }
+
+test "from rest, a dodge on the last two ticks is a close shave, for every customer" {
+  var visit = visit_with(each(Customer.all), 2)
+  move = each(Move.swing(:up), :swing(:down), :swing(:back), :swing(:forward), :flip, :fetch_cone)
+  lead = each(1..=8)
+  dodge(edit visit, [move], lead)
+  [trick] = visit.mood.tricks else panic("it should score just one trick")
+  expect visit.reaction?.is_close_shave == (lead <= 2)
+  expect visit.mood.delight == 10 + trick.worth + if lead <= 2 { 6 } else { 0 }
+}
+
+test "a close shave pays once, and the next dodge is judged by itself" {
+  var visit = visit_with(:granny, 2)
+  dodge(edit visit, [:swing(:forward)], lead: 1)
+  dodge(edit visit, [:swing(:up)])
+  expect visit.reaction?.is_close_shave == false
+  visit.play(:offer)
+  expect_served(edit visit, delight: 34, tip: 13, tricks: [:nose_tickler, :sky_high])
+}
+
+test "an early dodge is a close shave if the cone comes back through the spot in time" {
+  var visit = visit_with(:granny, 2)
+  at_now(edit visit, :swing(:up))
+  wait(edit visit, 6)
+  for _ in 0..2 { visit.play(:swing(:down)) }
+  let_miss(edit visit)
+  expect visit.mood.tricks == [:limbo] and visit.mood.delight == 24
+}
+
+test "an offer that's withdrawn at the last tick is a close False promise" {
+  var visit = visit_with(:granny, 2)
+  visit.play(:offer)
+  dodge(edit visit, [:swing(:up)], lead: 1)
+  expect visit.mood.tricks == [:false_promise] and visit.mood.delight == 30
+}
+
+test "close shaves with one trick still bore a customer into storming off" {
+  var visit = visit_with(:granny, 2), delights = List<Int>()
+  while visit.ending is none {
+    if visit.reach.hand.pose is :lunging(1) { visit.play(:flip) }
+    visit.tick()
+    if visit.reach.hand.pose is :snapping { delights.push(visit.mood.delight) }
+  }
+
+  expect delights[..8] == [26, 25, 21, 12, 6, 5, 4, 3] and visit.ending == :stormed_off
+}
+
+// The delight that a trick leaves, in the words of NOTES.md.
+fn modeled_delight(mood: Mood, trick: Trick, is_close: Bool) -> Int {
+  repeats = mood.tricks.count(done => done == trick)
+  var delight = mood.delight + if repeats == 0 { mood.worth(trick) } else { -5 * repeats }
+  if delight < 0 { delight = 0 }
+  if is_close { delight += 6 }
+  while delight > 100 or (repeats > 0 and delight >= mood.delight and delight > 0) { delight -= 1 }
+  delight
+}
+
+test "whatever is pressed, close shaves and delight follow a plain model" (seed: u32) {
+  var rng = random.new(seed), visit = visit_with(each(Customer.all), 2)
+  var past = [visit.paddle.grip(), visit.paddle.grip()]
+  while visit.ending is none {
+    var mood = copy visit.mood
+    mood.wait()
+    fumble(edit visit, edit rng, if visit.reach.hand.pose is :lunging(_) { 4 } else { 60 })
+    if visit.mood.tricks.size > mood.tricks.size {
+      last = visit.reaction else panic("a trick has a reaction")
+      is_miss =
+        last.trick is not :empty_cone | :just_a_napkin | :scoop_thief | :dunce_cap | :take_back
+      is_close = is_miss and visit.reach.hand.at.distance_to(past[0]) <= 2
+      expect last.is_close_shave == is_close and last.change == visit.mood.delight - mood.delight
+      expect visit.mood.delight == modeled_delight(mood, last.trick, is_close)
+    } else {
+      expect visit.mood == mood
+    }
+
+    past = [past[1], visit.paddle.grip()]
+  }
+}

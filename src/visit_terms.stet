@@ -108,6 +108,17 @@ spec fn scored(before: Visit, after: Visit) -> Touch? {
   if before.paddle.is_offered and touch is some(:air(_, _) | :cone_taken) { none } else { touch }
 }
 
+// A miss scores on this tick, and the hand has closed where the cones were two ticks ago. The
+// newest sight before this tick is one tick old.
+spec fn is_shaved(before: Visit, after: Visit) -> Bool {
+  at = after.reach.hand.at
+  scored(before, after) is some(:air(_, _))
+    and before.reach.pending[before.reach.pending.size - 2] is some(then)
+    and then.has_cone
+    and -2 <= at.x - then.grip.x <= 2
+    and -2 <= at.y - then.grip.y <= 2
+}
+
 // The hand is left with just what it felt, and the paddle is free.
 spec fn shows_outcome(touch: Touch, before: Visit, after: Visit) -> Bool {
   (was, now) = (before.cones, after.cones)
@@ -209,8 +220,8 @@ fn hand_after(take before: Hand, seen: Sight?) -> Hand {
   before
 }
 
-fn mood_after(take before: Mood, touch: Touch?) -> Mood {
+fn mood_after(take before: Mood, touch: Touch?, is_close_shave: Bool) -> Mood {
   before.wait()
-  if touch is some(felt) { before.enjoy(recognize(felt)) }
+  if touch is some(felt) { before.enjoy(recognize(felt), is_close_shave) }
   before
 }
