@@ -50,7 +50,7 @@ pub fn remark(day: Day) -> Str? {
   if visit.mood.patience < restless_ticks { "All right, very funny..." } else { none }
 }
 
-pub data Banner { text: Text, is_good: Bool }
+pub data Banner { text: Text, is_good: Bool, is_close_shave: Bool = false }
 
 pub fn banner(visit: Visit) -> Banner? {
   if visit.ending is some(ending) {
@@ -76,13 +76,14 @@ pub fn banner(visit: Visit) -> Banner? {
     ""
   }
 
+  is_close_shave = last.is_close_shave
   if not last.is_fresh {
-    return Banner { text: "{last.trick.title} again{points}", is_good: false }
+    return Banner { text: "{last.trick.title} again{points}", is_good: false, is_close_shave }
   }
 
   heart = if last.trick == visit.mood.favorite { " ♥" } else { "" }
   seen = if visit.mood.watched.has(last.trick) { " (seen from the line)" } else { "" }
-  Banner { text: "{last.trick.title}!{points}{heart}{seen}", is_good: true }
+  Banner { text: "{last.trick.title}!{points}{heart}{seen}", is_good: true, is_close_shave }
 }
 
 pub table Cue | text: Str {

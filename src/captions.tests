@@ -160,3 +160,20 @@ test "a watched trick is suggested once no other is fresh" {
 
   expect suggested.size == 12 and suggested[10..] == [:sky_high, :limbo]
 }
+
+test "a close shave isn't marked once the visit's ending takes over the banner" {
+  var visit = visit_with(:child, 1)
+
+  // This times the last dodge to come just before she storms off.
+  dodge(edit visit, [:swing(:back), :swing(:back)])
+  wait(edit visit, 60)
+  visit.play(:swing(:forward))
+  while visit.ending is none {
+    if visit.reach.hand.pose is :lunging(1) { visit.play(:flip) }
+    visit.tick()
+    if visit.reach.hand.pose is :snapping { expect banner(visit)?.is_close_shave == true }
+  }
+
+  expect visit.reaction is some(last) and last.is_close_shave and last.age < reaction_ticks
+  expect banner(visit) == Banner { text: "Stormed off! No tip", is_good: false }
+}

@@ -17,6 +17,7 @@ const stage_row = 2
 const tricks_row = 20
 const advice_row = 22
 const keys_row = 23
+const banner_column = 34
 const trick_columns = [0, 15, 27, 42, 56, 68]
 
 pub const paper: Ink = 233
@@ -25,6 +26,7 @@ pub const faint = ink_on(244, paper)
 pub const gold = Style { ..ink_on(220, paper), bold: true }
 pub const pink = ink_on(211, paper)
 const sign = ink_on(223, 88)
+const thrill = Style { ..ink_on(16, 123), bold: true }
 const green = ink_on(114, paper)
 const red = Style { ..ink_on(203, paper), bold: true }
 
@@ -135,7 +137,12 @@ fn draw_captions(edit frame: Frame, day: Day) {
   frame.put(0, advice_row, captions.advice(day), ink_on(117, paper))
   if captions.banner(visit) is some(banner) {
     style = Style { ..ink_on(16, if banner.is_good { 220 } else { 203 }), bold: true }
-    frame.put(34, stage_row, " {banner.text} ", style)
+    frame.put(banner_column, stage_row, " {banner.text} ", style)
+
+    // The longest banners leave no room after them, so this goes between them and the sign.
+    if banner.is_close_shave {
+      put_right(edit frame, banner_column, stage_row, " Close shave! ", thrill)
+    }
   }
 
   if captions.remark(day) is some(remark) {

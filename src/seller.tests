@@ -3,12 +3,19 @@ import ./app { App }
 import ./paddle { Direction }
 import ./tricks { Trick }
 
-// The first day, once the stall is open. Everyone's favorite is Ding dong, except perhaps Todd's.
-// The seeds were found by trying each in turn.
-pub fn first_day(todds_favorite: Trick = :ding_dong) -> App {
-  var game = App.new(if todds_favorite is :nose_tickler { 3_527_736 } else { 516_621 })
+// These were found by trying each in turn.
+table seed_for(grannys_favorite: Trick, todds_favorite: Trick) -> Int {
+  :sky_high | _             => 217_557
+  _         | :nose_tickler => 3_527_736
+  _         | _             => 516_621
+}
+
+// The first day, once the stall is open. Everyone's favorite is Ding dong, except perhaps Todd's or
+// Granny's.
+pub fn first_day(todds_favorite: Trick = :ding_dong, grannys_favorite: Trick = :ding_dong) -> App {
+  var game = App.new(seed_for(grannys_favorite, todds_favorite))
   expect game.day.line.guests.map(guest => guest.favorite)
-    == [:ding_dong, todds_favorite, :ding_dong, :ding_dong, :ding_dong, :ding_dong]
+    == [grannys_favorite, todds_favorite, :ding_dong, :ding_dong, :ding_dong, :ding_dong]
   game.obey(:proceed)
   game
 }
