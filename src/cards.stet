@@ -1,10 +1,11 @@
 // The cards that are laid over the stage: the title, the list of tricks and the day's takings.
 import extra/tui { Frame, Style }
+import ./app
 import ./day { Day }
 import ./hud { faint, gold, marked, pink, plain, put_right }
-import ./mood { Mood }
+import ./mood { Mood, close_shave_bonus }
 import ./tricks { Trick }
-import ./visit { Ending }
+import ./visit { Ending, close_shave_ticks }
 
 const introduction = [
   "Each customer reaches for where the",
@@ -46,13 +47,20 @@ pub fn draw_tricks(edit frame: Frame, mood: Mood) {
   draw_card(edit frame, 5, 2, (70, 18), "PAUSED", "P or Enter carries on")
   for row, trick in Trick.all {
     (text, style) = marked(trick, mood)
-    frame.put(8, 4 + row, text, style)
-    put_right(edit frame, 26, 4 + row, "+{mood.worth(trick)}", gold)
-    frame.put(28, 4 + row, trick.recipe, plain)
+    frame.put(8, 3 + row, text, style)
+    put_right(edit frame, 26, 3 + row, "+{mood.worth(trick)}", gold)
+    frame.put(28, 3 + row, trick.recipe, plain)
   }
 
-  frame.put(8, 17, "Points are for this customer, when fresh. ✓ would be a repeat.", faint)
-  frame.put(8, 18, "♥ is their favorite: doubled. ~ was seen from the line: halved.", faint)
+  frame.put(8, 16, "Points are for this customer, when fresh. ✓ would be a repeat.", faint)
+  frame.put(8, 17, "♥ is their favorite: doubled. ~ was seen from the line: halved.", faint)
+  window = (app.tick * close_shave_ticks).ms()
+  frame.put(
+    8,
+    18,
+    "A close shave, a dodge in the last {window} ms, adds up to {close_shave_bonus} more.",
+    faint,
+  )
 }
 
 table outcome(ending: Ending) -> Str {

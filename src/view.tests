@@ -649,3 +649,13 @@ test "Close shave! stays up for just as long as its banner, and hides no words" 
 
   expect not player.screen().contains("Close shave!") and not player.screen().contains("promise!")
 }
+
+test "the pause card explains close shaves, and its worths leave the six out" {
+  var player = teasing(first_day())
+  _ = player.dodge("d", lead: 1)
+  player.press("p")
+  screen = player.screen()
+  expect screen.contains("│  A close shave, a dodge in the last 80 ms, adds up to 6 more.      │")
+  expect screen.contains("✓Nose tickler  +10") and screen.contains("·Limbo          +8")
+  expect screen.contains("Points are for this customer") and not screen.contains("Close shave!")
+}
