@@ -88,6 +88,8 @@ pub spec fn is_moved_by(trick: Trick, before: Mood, after: Mood) -> Bool {
 }
 
 pub fn Mood.enjoy(edit self, trick: Trick, is_close_shave: Bool = false) {
+  proved require if is_close_shave { trick.is_dodge() }
+
   claim is_moved_by(trick, old self, self)
   claim @tricks == old @tricks + [trick] and @patience == old @patience
   claim @favorite == old @favorite and @watched == old @watched
@@ -120,7 +122,7 @@ pub fn Mood.enjoy(edit self, trick: Trick, is_close_shave: Bool = false) {
     @fresh_tricks() == (old self).fresh_tricks() and @ticks_to_sour() <= (old self).ticks_to_sour()
   } else {
     @fresh_tricks() == (old self).fresh_tricks() - 1
-      and @ticks_to_sour() <= (old self).ticks_to_sour() + 100
+      and @ticks_to_sour() <= (old self).ticks_to_sour() + 102
   }
 
   repeats = @tricks.count(earlier => earlier == trick)

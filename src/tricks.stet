@@ -17,6 +17,11 @@ pub table Trick | title: Str      | worth: Int | recipe: Str {
   take_back     | "Take-back"     | 16         | "swing the scoop into the empty cone they hold"
 }
 
+// The tricks that come of a miss.
+pub spec fn Trick.is_dodge(self) -> Bool {
+  self is not :empty_cone | :just_a_napkin | :scoop_thief | :dunce_cap | :take_back
+}
+
 // Something that a hand felt.
 pub type Touch =
   | air(expected: Sight, actual: Sight)  // it closed on the expected cone, which had gone

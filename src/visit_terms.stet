@@ -200,7 +200,7 @@ pub spec fn Visit.ticks_left(self) -> Int {
   if @ending is not none { return 0 }
   souring = @mood.ticks_to_sour()
   souring
-    + (100 + longest_reprieve) * @mood.fresh_tricks()
+    + (102 + longest_reprieve) * @mood.fresh_tricks()
     + if souring > 0 { longest_reprieve } else { reprieve(self) }
 }
 
@@ -221,6 +221,8 @@ fn hand_after(take before: Hand, seen: Sight?) -> Hand {
 }
 
 fn mood_after(take before: Mood, touch: Touch?, is_close_shave: Bool) -> Mood {
+  proved require if is_close_shave { touch is some(:air(_, _)) }
+
   before.wait()
   if touch is some(felt) { before.enjoy(recognize(felt), is_close_shave) }
   before
