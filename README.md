@@ -29,6 +29,12 @@ last. The tip follows their delight when they get the scoop. It's halved if they
 drains away once their patience has run out, so leave about three seconds for serving. No trick
 scores while your offer stands, so a fumbled handover is neither fined nor paid for.
 
+Hold your nerve for a **close shave**: a dodge that scores, where the hand would have caught the
+cone if it had stayed where it was 80 ms before the hand closed. From rest, that means moving on one
+of the last two ticks, for any customer. It's the same trick as ever, but leaves 6 more points of
+delight, up to 100, and those aren't doubled or halved. It softens a repeat too, though that still
+costs at least a point. Catches and Take-backs are never close shaves.
+
 The day ends with its takings. After two seconds, Enter starts another.
 
 ## The line
@@ -61,6 +67,12 @@ tick takes 40 ms, that each key makes its move, and what's drawn are only tested
   paddle back, and the cone isn't picked up again without a swing, a flip or an offer
   (src/visit.stet and src/tricks.stet). Where a swing or a flip takes the paddle, and fetching a
   napkin, are only tested.
+- **A close shave comes only from a miss that scores, and pays once.** Such a miss is one just when
+  the hand closes within catching distance of where the cones were two ticks before. On that tick it
+  leaves 6 more points of delight than the dodge otherwise would, up to 100, except that a repeat
+  always ends at least a point down, or at 0. Any other trick gets none of those points
+  (src/visit.stet and src/mood.stet). Which key presses make one, and what the banner and the pause
+  card say, are only tested.
 - **Serving isn't a trick.** While an offer stands, a miss or a pick-up leaves the customer's
   delight, patience and list of tricks just as waiting would, and doesn't keep them from storming
   off. A twist that works withdraws the offer, and scores (src/visit.stet). That the banner, the
@@ -74,9 +86,9 @@ tick takes 40 ms, that each key makes its move, and what's drawn are only tested
   by, are only tested.
 - **Fresh tricks build delight, and repeats wear it down,** unless it's already full or gone. The
   favorite counts double, a watched trick half, and each repeat of a trick costs five points more
-  than the last. Without a trick, delight never rises during a turn, and it holds while there's
-  patience left (src/mood.stet and `Visit.tick`). Each trick's worth, and how fast delight drains,
-  are only tested.
+  than the last, before a close shave's points are added. Without a trick, delight never rises
+  during a turn, and it holds while there's patience left (src/mood.stet and `Visit.tick`). Each
+  trick's worth, and how fast delight drains, are only tested.
 - **A customer is changed only by the turns that they watched as next in line,** and starts with
   just the delight, patience and watched tricks that the three rules above give. Nobody starts with
   a delight above 50, or with under ten seconds of patience. A favorite lasts all day, and a new day
