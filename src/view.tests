@@ -659,3 +659,57 @@ test "the pause card explains close shaves, and its worths leave the six out" {
   expect screen.contains("✓Nose tickler  +10") and screen.contains("·Limbo          +8")
   expect screen.contains("Points are for this customer") and not screen.contains("Close shave!")
 }
+
+fn Player.wait_for(edit self, text: Str) {
+  for _ in 0..500 {
+    if @screen().contains(text) { return }
+    @wait(1)
+  }
+
+  panic("it never showed {text}")
+}
+
+fn Player.let_paddle_stop(edit self) {
+  @wait_until(now => now.day.visit.paddle.tip == now.day.visit.paddle.station())
+}
+
+// Waits until the hand has let go of the empty cone, one way or the other, and returns the screen.
+fn Player.let_cone_go(edit self) -> Text {
+  @wait_until(now => now.day.visit.cones.in_hand == 0)
+  @screen()
+}
+
+test "a Dunce cap is taken back by a paddle that has been flipped upright, bare or not" {
+  (keys, on_paddle, on_ground) = each((" f", 1, 1), ("f", 2, 0))
+  var player = teasing(first_day(), keys)
+  expect player.twist_free().contains("Dunce cap! +16")
+  player.let_paddle_stop()
+  player.press("fd")
+  screen = player.let_cone_go()
+  expect screen.contains("Take-back! +16") and player.delight() == 42
+  expect screen.contains("paddle {on_paddle}") and screen.contains("ground {on_ground}")
+  expect serve(edit player.state) == 16
+}
+
+test "a cone is taken back at its mouth, and not from below its point" {
+  (keys, delight, on_ground) = each(("fssd", 26, 2), ("fd", 42, 1))
+  var player = teasing(first_day(), " w")
+  expect player.twist_free().contains("Scoop thief! +16")
+  player.let_paddle_stop()
+  player.press(keys)
+  screen = player.let_cone_go()
+  expect screen.contains("Take-back! +16") == (delight == 42)
+  expect player.delight() == delight and screen.contains("ground {on_ground}")
+}
+
+test "an offer picks up a Dunce cap, for no points" {
+  var player = teasing(first_day(), "df")
+  expect player.twist_free().contains("Dunce cap! +16")
+  player.let_paddle_stop()
+  player.press("\r")
+  screen = player.let_cone_go()
+  expect screen.contains("paddle 2") and screen.contains("ground 0")
+  expect screen.contains("Dunce cap! +16") and not screen.contains("Take-back!")
+  expect see_off(edit player.state) == 10 and player.state.day.receipts[0].ending is :served
+  expect player.state.day.receipts[0].different_tricks == 1
+}
