@@ -51,6 +51,14 @@ spec fn is_on_grip(visit: Visit) -> Bool {
   -2 <= at.x - grip.x <= 2 and -2 <= at.y - grip.y <= 2
 }
 
+// The scoop is at the open end of the empty cone. That's above the hand, or below it if the twist
+// was a Dunce cap. Which way up the paddle is now doesn't come into it.
+spec fn is_at_mouth(before: Visit, after: Visit) -> Bool {
+  (at, scoop) = (after.reach.hand.at, after.paddle.tip)
+  mouth_y = if before.reaction?.trick == :dunce_cap { at.y + 5 } else { at.y - 5 }
+  -2 <= scoop.x - at.x <= 2 and -2 <= scoop.y - mouth_y <= 2
+}
+
 // The sight shows the paddle where it has got to on this tick. It shows an offer just when the
 // player has made one, and the cone has come to rest the right way up.
 spec fn is_picture_of(sight: Sight, before: Visit, after: Visit) -> Bool {
@@ -97,7 +105,7 @@ spec fn felt(before: Visit, after: Visit) -> Touch? {
   }
 
   is_still_in_hand = before.cones.in_hand > 0 and hand.pose is :closed(_)
-  is_swung_in = is_on_grip(after) and not before.paddle.is_recoiling
+  is_swung_in = is_at_mouth(before, after) and not before.paddle.is_recoiling
   if is_still_in_hand and before.cones.on_paddle < 3 and is_swung_in { :cone_taken } else { none }
 }
 
