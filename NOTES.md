@@ -36,6 +36,8 @@
     leaves 6 more points of delight than the same dodge otherwise would, never doubled or halved, as
     far as the limit of 100 and rule 4 allow.
 14. **A trick that isn't a close shave gets none of those points.**
+15. **An empty cone is picked up just when I bring the scoop to its mouth with room for it,** however
+    the paddle is flipped. The scoop has to come within two pixels, after a move since the twist.
 
 ## Other rules
 - A customer only lunges at a cone that they've seen hold still. They don't reach for a bare scoop,
@@ -61,6 +63,7 @@
   through the spot where the hand closed. The screen says so even if it gained no points, and stops
   when another trick or the visit's ending replaces the banner.
 - A cone that's twisted off while it's above the scoop, even at a slant, is always a Dunce cap.
+  The hand holds a cone straight, with its mouth down after a Dunce cap, and otherwise up.
 - Dropped cones fall at different slants, and may overlap. One that reaches a side of the picture
   drops straight down from there.
 - A trick is fresh again for each new customer. All six favorites are drawn at random as a day

@@ -220,8 +220,8 @@ fn paint_hand(edit picture: Picture, day: Day) {
   at = hand_position(day)
   if visit.has_scoop() { paint_treat(edit picture, at.moved(0, -5), at, 1) }
   if visit.cones.in_hand > 0 {
-    is_upside_down = visit.reaction?.trick == :dunce_cap
-    paint_cone(edit picture, at.moved(0, if is_upside_down { 6 } else { -6 }), at, 0, waffle)
+    tip = at.moved(0, if visit.is_cone_upside_down { 6 } else { -6 })
+    paint_cone(edit picture, tip, at, 0, waffle)
   }
 
   if visit.is_napkin_in_hand { picture.stamp(at.moved(-3, -4), art.napkin, ink_of) }

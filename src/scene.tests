@@ -65,6 +65,24 @@ test "the ghost stays where the cone was until the customer has seen it move" {
   expect not has_ink(paint(day), was_at, ghostly[1])
 }
 
+test "at every station, either way up, a cone is picked up at the rim that's drawn" {
+  var day = Day.new(1)
+  day.begin_teasing()
+  for move in [Move.swing(:back), :swing(:up)] { day.play(move) }
+  for _ in 0..each(0..3) { day.play(:swing(:forward)) }
+  for _ in 0..each(0..3) { day.play(:swing(:down)) }
+  if each(false, true) { day.play(:flip) }
+  station = day.visit.paddle.station()
+  while not day.visit.is_held() { day.tick() }
+  day.play_and_wait([:twist], 10)
+  rim = station.toward(day.visit.reach.hand.at, 1)
+  expect has_ink(paint(day), rim, waffle[0])
+
+  if each(false, true) { day.play(:flip) }
+  day.play_and_wait([:swing(:forward)], 5)
+  expect day.visit.paddle.tip == station and day.visit.mood.tricks.last() == :take_back
+}
+
 // Whether each pixel of a dropped cone passes the test.
 fn all_pixels(cone: Point, is_right: fn(Point, Ink) -> Bool) -> Bool {
   for down, row in art.fallen_cone.lines() {

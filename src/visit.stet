@@ -3,14 +3,19 @@ part visit_terms
 
 import ./cones { Cones, fits_in_picture, max_nested }
 import ./customers { Customer, Purse }
+import ./geometry { Point }
 import ./hand { Hand, Sight, closed_ticks }
 import ./mood { Mood, is_moved_by }
 import ./paddle { Direction, Paddle, supplies }
 import ./reach { Reach }
 import ./tricks { Touch, Trick, recognize }
 
-// How far from the middle of the cones a hand can close, and still catch them.
+// How far from the middle of the cones a hand can close, and still catch them. The scoop has to
+// come as near to an empty cone's mouth to pick it up.
 const catch_radius = 2
+
+// How far an empty cone's mouth is from the hand that holds it.
+const hand_to_mouth = 5
 
 // A dodge is a close shave if the cones were still there to be caught this many ticks earlier.
 pub const close_shave_ticks = 2
@@ -40,6 +45,8 @@ pub type Visit {
   pub readonly paddle: Paddle = Paddle.new(),
   pub readonly napkin: Napkin = :absent,
   pub readonly is_napkin_in_hand: Bool = false,
+  // Which way up the hand holds its empty cone, while it has one.
+  pub readonly is_cone_upside_down: Bool = false,
   // The cones that the paddle is on its way to fetch.
   cones_wanted: Size = 0,
   // The ticks that are left of a twist.
@@ -294,6 +301,19 @@ fn Visit.is_hand_on_grip(self) -> Bool {
   @reach.hand.at.distance_to(@paddle.grip()) <= catch_radius
 }
 
+// Where the scoop would sit in the empty cone that the hand holds.
+fn Visit.mouth(self) -> Point {
+  @reach.hand.at.moved(0, if @is_cone_upside_down { hand_to_mouth } else { -hand_to_mouth })
+}
+
+fn Visit.can_pick_up(self) -> Bool {
+  // The scoop may still be near the mouth as it draws away, which isn't a take-back.
+  @cones.in_hand > 0
+    and @cones.has_room()
+    and @paddle.tip.distance_to(@mouth()) <= catch_radius
+    and not @paddle.is_recoiling
+}
+
 // Whether the hand would have the cones, if they had stayed where they were a moment ago.
 fn Visit.was_nearly_caught(self) -> Bool {
   @reach.shown(ticks_ago: close_shave_ticks) is some(then)
@@ -315,8 +335,7 @@ fn Visit.feel(edit self) -> Touch? {
 
   if @is_held() and @twist > 0 { return @slip_free() }
 
-  // The paddle may still be within the hand's reach as it draws away, which isn't a take-back.
-  if @cones.in_hand > 0 and @cones.has_room() and @is_hand_on_grip() and not @paddle.is_recoiling {
+  if @can_pick_up() {
     @cones.take_back()
     return :cone_taken
   }
@@ -336,7 +355,8 @@ fn Visit.slip_free(edit self) -> Touch {
   }
 
   @cones.leave_outer_in_hand()
-  :cone(@paddle.is_upside_down(), @cones.on_paddle == 0)
+  @is_cone_upside_down = @paddle.is_upside_down()
+  :cone(@is_cone_upside_down, @cones.on_paddle == 0)
 }
 
 // The last cone sticks to the scoop, so it only comes off in a hand.

@@ -77,6 +77,12 @@ test "a cone that's caught as it starts to turn is named for the way up that it 
   for move in [Move.swing(:forward), :flip] { visit.play(move) }
   twist_free(edit visit)
   expect visit.mood.tricks == if is_upside_down { [:dunce_cap] } else { [:empty_cone] }
+
+  // The hand holds it straight, and the paddle has finished turning the other way up.
+  wait(edit visit, 10)
+  visit.play(:swing(:forward))
+  wait(edit visit, 5)
+  expect visit.mood.tricks.last() == :take_back
 }
 
 // The dodges that a move can amount to, if it's the only one that's made.

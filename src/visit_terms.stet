@@ -12,6 +12,7 @@ pub spec fn Visit.is_sound(self) -> Bool {
   @reach.delay == @customer.delay
     and has_reach_in_picture(self)
     and @cones.in_hand <= 1
+    and (@cones.in_hand == 0 or @is_cone_upside_down == (@reaction?.trick == :dunce_cap))
     and (not is_holding or ticks_closed(@reach.hand) > 0)
     and (@napkin is not :wrapped or @cones.on_paddle > 0)
     and (@ending is none or (@cones.on_paddle == 0 and not is_holding))
