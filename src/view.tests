@@ -713,3 +713,21 @@ test "an offer picks up a Dunce cap, for no points" {
   expect see_off(edit player.state) == 10 and player.state.day.receipts[0].ending is :served
   expect player.state.day.receipts[0].different_tricks == 1
 }
+
+test "nudging an offer forward leaves it standing, whenever and however often" {
+  (first, last) = each((0, 0), (12, 12), (13, 13), (0, 500))
+  var player = teasing(first_day(), "\r"), ticks = 0
+  while player.state.day.phase is :teasing {
+    if first <= ticks <= last { player.press("\x1b[C") }
+    player.wait(1)
+    ticks += 1
+  }
+
+  expect player.screen().contains("Served! Tip ₺4")
+}
+
+test "a swing back still withdraws an offer" {
+  var player = teasing(first_day(), "\r\x1b[D")
+  player.wait_for("Snatched! Half tip ₺2")
+  expect see_off(edit player.state) == 2
+}
