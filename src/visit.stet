@@ -118,6 +118,18 @@ pub fn Visit.play(edit self, move: Move) {
       and @cones_wanted == old @cones_wanted
   }
 
+  // **A key that can do nothing never withdraws an offer.** One that does has sent the paddle
+  // somewhere else, turned it over, or begun a twist or a fetch.
+  claim if (old @paddle).is_offered and not @paddle.is_offered {
+    @paddle.station() != (old @paddle).station()
+      or @paddle.is_flipped != (old @paddle).is_flipped
+      or @twist > old @twist
+      or (@cones_wanted > old @cones_wanted
+        and @cones_wanted <= @cones.in_stack
+        and @cones.on_paddle + @cones_wanted <= 3)
+      or (@napkin != old @napkin and @cones.on_paddle + @cones_wanted > 0)
+  }
+
   // After a twist, it takes a swing, a flip or an offer to allow a pick-up, and any of them will.
   claim if @ending is none and not @is_held() {
     @paddle.is_recoiling
