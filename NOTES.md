@@ -38,6 +38,7 @@
 14. **A trick that isn't a close shave gets none of those points.**
 15. **An empty cone is picked up just when I bring the scoop to its mouth with room for it,** however
     the paddle is flipped. The scoop has to come within two pixels, after a move since the twist.
+16. **A key that can do nothing never withdraws my offer.**
 
 ## Other rules
 - A customer only lunges at a cone that they've seen hold still. They don't reach for a bare scoop,
@@ -50,12 +51,14 @@
   their hand is just picked up. Neither gets a banner or a remark, moves their delight, is ticked
   off, counts on the receipt, makes a later trick a repeat, teaches the next in line anything, or
   keeps anyone from storming off.
-- A key that can do nothing, such as C with a full paddle, leaves an offer standing.
+- The keys that can do nothing include C with a full paddle, and a swing with no station left in its
+  direction. A flip always does something, and so does starting a twist, even with no cone to spare.
 - A twist may come up to 200 ms before the catch. If no hand takes hold, the napkin or a spare cone
   falls off. The last cone only comes off in a hand.
 - A twist that works withdraws any offer, scores, and draws the paddle back one station from where
-  it was caught. Picking the cone up again needs a swing, a flip or an offer after that. The
-  customer drops the empty cone or the napkin about a second and a half after catching it.
+  it was caught. Picking the cone up again needs a swing, a flip or an offer after that, and even a
+  swing at the edge counts. The customer drops the empty cone or the napkin about a second and a
+  half after catching it.
 - If a miss fits several tricks, the order is False promise, Ding dong, Somersault, and then the
   direction in which the cone went farthest. It's a Somersault if the cone has turned at all from
   how the customer saw it, and a False promise only if they saw it held out, upright and at rest.

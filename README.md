@@ -15,7 +15,7 @@ It needs a UTF-8 terminal of at least 80 by 24, and looks best with 256 colors.
 | F | Flip it over |
 | Space | Twist off the outer cone or napkin |
 | C, N | Fetch another cone (three fit), or a napkin |
-| Enter | Begin, or hold the scoop out to serve it. Any other move withdraws the offer |
+| Enter | Begin, or hold the scoop out to serve it. Any other move that does something withdraws the offer |
 | Tab | Before a turn, swap the customer at the stall with the next in line |
 | P or ? | Pause, and list the twelve tricks, with what each is worth to this customer |
 | Q | Quit |
@@ -78,6 +78,10 @@ that the paddle, a reaching hand or a falling cone travels.
 - **Serving isn't a trick.** While an offer stands, a miss or a pick-up leaves the customer's
   delight, patience and list of tricks just as waiting would, and doesn't keep them from storming
   off. A twist that works withdraws the offer, and scores (src/visit.stet).
+- **A key that can do nothing never withdraws an offer.** A move withdraws it only if it sends the
+  paddle to another station, flips it, starts a twist, or sends for a cone or a napkin that there's
+  a place for. An offer that still stands after another move means that the move changed nothing
+  (src/visit.stet).
 - **No cone appears or vanishes.** The cones on the paddle, in hands, in the stack and on the ground
   always add up to twenty. During a turn, one only changes place when the play calls for it. None
   comes back from the ground or from a served customer until the next day (src/cones.stet,

@@ -29,7 +29,7 @@ pub type Paddle {
   pub readonly tip: Point = Point { x: column_x[2], y: row_y[1] },
   // Which way up the cones are headed. They take four ticks to get there.
   pub readonly is_flipped: Bool = false,
-  // Held out for the customer to take. Any other move withdraws the offer.
+  // Held out for the customer to take. Any other move that does something withdraws the offer.
   pub readonly is_offered: Bool = false,
   // A twist has drawn it back, and the player hasn't swung, flipped or offered it since.
   pub readonly is_recoiling: Bool = false,
@@ -38,6 +38,7 @@ pub type Paddle {
   turn: Turn = 0,
 }
   claim supplies.x <= @tip.x <= column_x[3] and row_y[0] <= @tip.y <= row_y[2]
+  claim not (@is_offered and @is_recoiling)
 
 pub fn Paddle.new() -> Paddle { Paddle {} }
 
@@ -64,14 +65,26 @@ pub fn Paddle.grip(self) -> Point {
   @tip.moved(right, down)
 }
 
-pub fn Paddle.swing(edit self, direction: Direction) {
-  @is_offered = false
-  @is_recoiling = false
+// Whether there's a station in that direction, beyond the one that it's headed for.
+pub fn Paddle.can_swing(self, direction: Direction) -> Bool {
   match direction {
-    :up => @row = max(@row - 1, 0)
-    :down => @row = min(@row + 1, row_y.size - 1)
-    :back => @column = max(@column - 1, 0)
-    :forward => @column = min(@column + 1, column_x.size - 1)
+    :up => @row > 0
+    :down => @row < row_y.size - 1
+    :back => @column > 0
+    :forward => @column < column_x.size - 1
+  }
+}
+
+pub fn Paddle.swing(edit self, direction: Direction) {
+  @is_recoiling = false
+  if not @can_swing(direction) { return }
+
+  @is_offered = false
+  match direction {
+    :up => @row -= 1
+    :down => @row += 1
+    :back => @column -= 1
+    :forward => @column += 1
   }
 }
 
@@ -91,7 +104,10 @@ pub fn Paddle.offer(edit self) {
 }
 
 // Offers the ice cream where it is, to a hand that already has hold of it.
-pub fn Paddle.give_in(edit self) { @is_offered = true }
+pub fn Paddle.give_in(edit self) {
+  @is_offered = true
+  @is_recoiling = false
+}
 
 pub fn Paddle.withdraw_offer(edit self) { @is_offered = false }
 

@@ -32,13 +32,15 @@ test "a flip takes the cones over the scoop, which stays where it is" {
   expect paddle.grip() == Point { x: 46, y: 11 } and paddle.tip == Point { x: 46, y: 16 }
 }
 
-test "an offer is upright and in front, until the next move" (directions: [Direction]) {
+test "an offer is upright and in front, until it's moved" (directions: [Direction]) {
   var paddle = after_swings(directions)
   paddle.flip()
   paddle.offer()
   paddle.settle()
   expect paddle.is_offered and paddle.grip() == Point { x: 55, y: 21 }
-  if each(true, false) { paddle.flip() } else { paddle.swing(each(Direction.all)) }
+  paddle.swing(:forward)
+  expect paddle.is_offered
+  if each(true, false) { paddle.flip() } else { paddle.swing(each(Direction.up, :down, :back)) }
   expect not paddle.is_offered
 }
 

@@ -62,7 +62,7 @@ test "an offer that's seen while the cone is still turning isn't a False promise
   visit.play(:offer)
   wait(edit visit, 9)
   var withdrawn = copy visit
-  withdrawn.play(:swing(:forward))
+  withdrawn.play(:swing(:up))
   withdrawn.tick()
   expect withdrawn.mood.tricks == [:somersault]
   finish(edit visit)
@@ -153,10 +153,12 @@ test "Enter in the same tick as a twist doesn't turn or move a paddle that's hel
   expect visit.paddle.is_drawn_back() and visit.paddle.station().y == 22
 }
 
-test "any other move withdraws an offer, so that the scoop is snatched" {
+test "any other move that does something withdraws an offer, so that the scoop is snatched" {
   var visit = visit_with(:granny, 2)
   visit.play(:offer)
-  visit.play(each(Move.swing(:forward), Move.flip, Move.twist, Move.fetch_cone, Move.fetch_napkin))
+  visit.play(
+    each(Move.swing(:up), :swing(:down), :swing(:back), :flip, :twist, :fetch_cone, :fetch_napkin)
+  )
   finish(edit visit)
   expect visit.ending == :snatched
 }
