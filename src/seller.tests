@@ -5,9 +5,10 @@ import ./tricks { Trick }
 
 // These were found by trying each in turn.
 table seed_for(grannys_favorite: Trick, todds_favorite: Trick) -> Int {
-  :sky_high | _             => 217_557
-  _         | :nose_tickler => 3_527_736
-  _         | _             => 516_621
+  :sky_high      | _             => 217_557
+  :false_promise | _             => 4_362_412
+  _              | :nose_tickler => 3_527_736
+  _              | _             => 516_621
 }
 
 // The first day, once the stall is open. Everyone's favorite is Ding dong, except perhaps Todd's or

@@ -731,3 +731,25 @@ test "a swing back still withdraws an offer" {
   player.wait_for("Snatched! Half tip ₺2")
   expect see_off(edit player.state) == 2
 }
+
+test "an offer gets its cues, and a dodge at NOW! is a False promise" {
+  var player = teasing(first_day(grannys_favorite: :false_promise), "\r")
+  player.wait_for("ready")
+  player.wait_for("NOW!")
+  expect player.screen().contains("Hold still to serve, or dodge the lunge for a False promise.")
+  player.press("w")
+  player.wait_for("False promise! +28")
+  player.press("\r")
+  expect player.screen().contains("Hold still, and let them take it.")
+}
+
+test "an offer that's left standing gives both choices, and is served with no TWIST!" {
+  var player = teasing(first_day(grannys_favorite: :false_promise), "\r")
+  while player.state.day.phase is :teasing {
+    screen = player.screen()
+    expect screen.contains("Hold still to serve, or dodge") and not screen.contains("TWIST!")
+    player.wait(1)
+  }
+
+  expect player.screen().contains("Served! Tip ₺4") and not player.screen().contains("TWIST!")
+}
