@@ -177,3 +177,67 @@ test "a close shave isn't marked once the visit's ending takes over the banner" 
   expect visit.reaction is some(last) and last.is_close_shave and last.age < reaction_ticks
   expect banner(visit) == Banner { text: "Stormed off! No tip", is_good: false }
 }
+
+const every_move: List<Move> = [
+  :swing(:up),
+  :swing(:down),
+  :swing(:back),
+  :swing(:forward),
+  :flip,
+  :twist,
+  :fetch_cone,
+  :fetch_napkin,
+  :offer,
+]
+
+// Plays out the day at random, and calls `look` after each move and each tick of teasing. The
+// player is busiest when a hand is about, and usually twists out of a catch.
+fn fumble_through(take day: Day, seed: u32, look: fn(Day)) {
+  var rng = random.new(seed)
+  while day.phase is not :closed(_) {
+    day.begin_teasing()
+    pace = match day.visit.reach.hand.pose {
+      :lunging(_) | :closed(_) => 6
+      else => 60
+    }
+
+    if day.visit.is_held() and rng.below(2) == 0 {
+      day.play(:twist)
+    } else if rng.below(pace) == 0 {
+      day.play(every_move[rng.below(every_move.size)])
+    }
+
+    if day.phase is :teasing { look(day) }
+    day.tick()
+    if day.phase is :teasing { look(day) }
+  }
+}
+
+test "whatever is pressed, every lunge has its cues, and no offer says TWIST!" (seed: u32) {
+  fumble_through(Day.new(seed), seed, day => {
+    visit = day.visit
+    expect cue(visit) == match visit.reach.hand.pose {
+      :lunging(left) if left <= visit.customer.delay => some(Cue.dodge)
+      :lunging(_) | :winding_up(_) => some(Cue.ready)
+      _ if visit.is_held() and not visit.paddle.is_offered => some(Cue.twist)
+      else => none
+    }
+  })
+}
+
+test "whatever is pressed, an offer's advice has both choices just while there are two" (
+  seed: u32,
+) {
+  fumble_through(Day.new(seed), seed, day => {
+    (text, visit) = (advice(day), day.visit)
+    if visit.paddle.is_offered {
+      can_choose = visit.cones.on_paddle > 0
+        and not visit.is_held()
+        and not visit.mood.tricks.has(:false_promise)
+      expect text.contains("False promise") == can_choose
+      if can_choose {
+        expect text.contains("Hold still to serve") and text.contains("dodge")
+      }
+    }
+  })
+}
