@@ -81,6 +81,10 @@
   pressed.
 - A watched trick's banner says that they'd seen it from the line, unless it's a repeat. The pause
   card's worths already count the favorite's doubling and a watched trick's halving.
+- "ready" and NOW! show during an offer just as they do otherwise, and TWIST! doesn't. While False
+  promise is fresh, the advice during an offer gives both choices, ahead of any Take-back: hold
+  still to serve, or dodge for the trick. A bare scoop has neither choice, so it gets the usual
+  advice.
 - The advice suggests the favorite, then unwatched tricks, and then watched ones. While a hand holds
   an empty cone, a fresh Take-back comes before them all, watched or not.
 - The next in line laughs at a fresh trick, and is bored by a repeat. They never hide the paddle,

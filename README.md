@@ -22,7 +22,8 @@ It needs a UTF-8 terminal of at least 80 by 24, and looks best with 256 colors.
 
 Hold still, and the hand winds up and lunges. **Dodge** at `NOW!` and it closes on air, but move too
 soon and they see it. The pale ghost is where they think the cone is. Or let them catch it, and
-**twist** before they react, to leave them holding an empty cone or a napkin.
+**twist** before they react, to leave them holding an empty cone or a napkin. An offer
+gets its `NOW!` too: hold still to serve, or dodge for a False promise.
 
 Fresh tricks build delight, their favorite (♥) counts double, and each repeat costs more than the
 last. The tip follows their delight when they get the scoop. It's halved if they snatch it, and

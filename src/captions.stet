@@ -92,11 +92,11 @@ pub table Cue | text: Str {
   twist       | "TWIST!"
 }
 
-// Shown over the hand, so that the player needn't look away from it. There's none during an
-// offer, when the player most likely wants to be caught.
+// Shown over the hand, so that the player needn't look away from it. There's no call to twist
+// during an offer, when the player wants to be caught.
 pub fn cue(visit: Visit) -> Cue? {
-  if visit.ending is not none or visit.paddle.is_offered { return none }
-  if visit.is_held() { return :twist }
+  if visit.ending is not none { return none }
+  if visit.is_held() and not visit.paddle.is_offered { return :twist }
   match visit.reach.hand.pose {
     :winding_up(_) => :ready
     // The quickest customers can still see a move that's made as the lunge begins.
@@ -115,6 +115,10 @@ pub fn advice(day: Day) -> Text {
   if visit.ending is not none { return "" }
   if visit.is_held() {
     return "Caught! Space twists free, and Enter gives in gracefully."
+  }
+
+  if visit.paddle.is_offered and visit.cones.on_paddle > 0 and not mood.tricks.has(:false_promise) {
+    return "Hold still to serve, or dodge the lunge for a False promise."
   }
 
   // Even a repeat is worth it, to save the day's last cone.

@@ -108,7 +108,7 @@ test "the advice never names a key that can't help, as the cones run out" (seed:
   while day.phase is :teasing {
     (text, visit) = (advice(day), day.visit)
     if text.contains("C fetches") { expect visit.cones.in_stack > 0 }
-    if text.contains("Enter") or text.contains("take it") { expect visit.cones.on_paddle > 0 }
+    if text.contains("Enter") or text.contains("Hold still") { expect visit.cones.on_paddle > 0 }
     if text.contains("Space") { expect visit.is_held() }
 
     // This player twists out of every catch, and often swings back for the cone.
