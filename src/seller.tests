@@ -7,6 +7,7 @@ import ./tricks { Trick }
 table seed_for(grannys_favorite: Trick, todds_favorite: Trick) -> Int {
   :sky_high      | _             => 217_557
   :false_promise | _             => 4_362_412
+  :empty_cone    | _             => 818_531
   _              | :nose_tickler => 3_527_736
   _              | _             => 516_621
 }

@@ -753,3 +753,44 @@ test "an offer that's left standing gives both choices, and is served with no TW
 
   expect player.screen().contains("Served! Tip ₺4") and not player.screen().contains("TWIST!")
 }
+
+fn Player.advice(edit self) -> Text { @screen().lines()[22] }
+
+test "the advice passes over a Take-back while the paddle is full" {
+  var player = teasing(first_day())
+  _ = player.twist_free()
+  expect player.advice().starts_with("Take-back")
+  player.press("cc")
+  player.wait_for("paddle 3")
+  expect player.state.day.visit.cones.in_hand == 1
+  while player.state.day.visit.cones.in_hand == 1 {
+    expect player.advice().starts_with("♥ Ding dong")
+    player.wait(1)
+  }
+}
+
+test "the advice passes over a favorite Empty cone once the day has just one cone" {
+  var player = teasing(first_day(grannys_favorite: :empty_cone), "aa")
+  for (in_stack, advice) in [(1, "♥ Empty cone"), (0, "Sky high")] {
+    while player.state.day.visit.cones.on_ground.size < 19 - in_stack {
+      before = player.state.day.visit.cones.on_paddle
+      player.press(if before > 1 { " " } else { "c" })
+      run_until(edit player.state, now => now.day.visit.cones.on_paddle != before)
+    }
+
+    player.press("dd")
+    screen = player.screen()
+    expect screen.contains("stack {in_stack}█") and screen.contains("paddle 1")
+    expect player.advice().starts_with(advice)
+    player.press("aa")
+  }
+}
+
+test "the advice passes over a Sky high from the top row" {
+  var player = teasing(first_day(), "aw")
+  expect player.dodge("a", lead: 10).contains("Ding dong! +28")
+  player.press("d")
+  expect player.advice().starts_with("Limbo")
+  player.press("s")
+  expect player.advice().starts_with("Sky high")
+}
