@@ -107,8 +107,23 @@ pub fn cue(visit: Visit) -> Cue? {
 
 fn how_to(trick: Trick) -> Text { "{trick.title}: {trick.recipe}." }
 
+// The stations run from 10 at the top to 22 at the bottom, and forward as far as 55.
+spec fn is_ruled_out(trick: Trick, visit: Visit) -> Bool {
+  (cones, station) = (visit.cones, visit.paddle.station())
+  (trick is :take_back and cones.on_paddle == 3)
+    or (trick is :empty_cone and cones.on_paddle + cones.in_stack < 2)
+    or (trick is :sky_high and station.y == 10)
+    or (trick is :limbo and station.y == 22)
+    or (trick is :nose_tickler and station.x == 55)
+}
+
 // The most urgent thing for the player to know.
 pub fn advice(day: Day) -> Text {
+  // **During a turn, the advice never gives the recipe of a trick that's ruled out.**
+  claim before how_to(named) {
+    day.phase is :greeting(_) or not is_ruled_out(named, day.visit)
+  }
+
   visit = day.visit
   mood = visit.mood
   if day.phase is :greeting(_) { return "Enter begins. ♥ {how_to(mood.favorite)}" }

@@ -1,5 +1,6 @@
 import random
 import ./customers { Customer }
+import ./paddle { Direction }
 import ./seller { first_day, perform, serve }
 import ./stage { dodge, finish, visit_with, wait, wait_until }
 import ./visit { Move }
@@ -238,6 +239,41 @@ test "whatever is pressed, an offer's advice has both choices just while there a
       if can_choose {
         expect text.contains("Hold still to serve") and text.contains("dodge")
       }
+    }
+  })
+}
+
+fn would_move(visit: Visit, direction: Direction) -> Bool {
+  var paddle = copy visit.paddle
+  paddle.swing(direction)
+  paddle.station() != visit.paddle.station()
+}
+
+// The fresh tricks that the advice may name, in the order that NOTES.md gives.
+fn modeled_suggestions(visit: Visit) -> List<Trick> {
+  (mood, cones) = (visit.mood, visit.cones)
+  var order = [mood.favorite] + Trick.all.filter(trick => not mood.watched.has(trick)) + Trick.all
+  if cones.in_hand > 0 { order.insert(0, :take_back) }
+  order.filter(
+    trick => not mood.tricks.has(trick) and match trick {
+      :take_back => cones.on_paddle < 3
+      :empty_cone => cones.on_paddle + cones.in_stack >= 2
+      :sky_high => would_move(visit, :up)
+      :limbo => would_move(visit, :down)
+      :nose_tickler => would_move(visit, :forward)
+      else => true
+    }
+  )
+}
+
+test "whatever is pressed, the advice only names the first trick that can be done" (seed: u32) {
+  fumble_through(each(Day.new(seed), down_to(2)), seed, day => {
+    (text, visit) = (advice(day), day.visit)
+    is_last_cone = visit.cones.in_stack + visit.cones.on_paddle == 0
+    for trick in Trick.all.filter(trick => text.contains(trick.title)) {
+      expect trick == modeled_suggestions(visit).first()
+        or (trick is :false_promise and visit.paddle.is_offered)
+        or (trick is :take_back and is_last_cone)
     }
   })
 }
