@@ -39,6 +39,10 @@
 15. **An empty cone is picked up just when I bring the scoop to its mouth with room for it,** however
     the paddle is flipped. The scoop has to come within two pixels, after a move since the twist.
 16. **A key that can do nothing never withdraws my offer.**
+17. **During a turn, the advice never names a trick that's ruled out,** even the favorite. Those are
+    a Take-back while the paddle is full, an Empty cone while the paddle and the stack have fewer
+    than two cones between them, and a Sky high, Limbo or Nose tickler while the paddle has no
+    station left in that direction, from the one that it's headed for.
 
 ## Other rules
 - A customer only lunges at a cone that they've seen hold still. They don't reach for a bare scoop,
@@ -86,7 +90,8 @@
   still to serve, or dodge for the trick. A bare scoop has neither choice, so it gets the usual
   advice.
 - The advice suggests the favorite, then unwatched tricks, and then watched ones. While a hand holds
-  an empty cone, a fresh Take-back comes before them all, watched or not.
+  an empty cone, a fresh Take-back comes before them all, watched or not. It passes over any that
+  rule 17 rules out, and advises serving if that leaves none. The greeting always names the favorite.
 - The next in line laughs at a fresh trick, and is bored by a repeat. They never hide the paddle,
   the customer, a caption or a dropped cone.
 - "3/6" means the third turn. The takings list customers in the order of their turns, and then any

@@ -83,6 +83,10 @@ that the paddle, a reaching hand or a falling cone travels.
   paddle to another station, flips it, starts a twist, or sends for a cone or a napkin that there's
   a place for. An offer that still stands after another move means that the move changed nothing
   (src/visit.stet).
+- **During a turn, the advice never gives the recipe of a trick that's ruled out:** a Take-back with
+  a full paddle, an Empty cone with fewer than two cones on the paddle and in the stack, or a Sky
+  high, Limbo or Nose tickler with no station left in that direction (src/captions.stet). What it
+  says instead is only tested.
 - **No cone appears or vanishes.** The cones on the paddle, in hands, in the stack and on the ground
   always add up to twenty. During a turn, one only changes place when the play calls for it. None
   comes back from the ground or from a served customer until the next day (src/cones.stet,

@@ -1,6 +1,6 @@
 // What's said about the play: the customer's remarks, the latest result and the advice.
 import ./day { Day }
-import ./mood { Mood, max_delight }
+import ./mood { max_delight }
 import ./scene { reaction_ticks, restless_ticks }
 import ./tricks { Trick }
 import ./visit { Visit }
@@ -138,7 +138,8 @@ pub fn advice(day: Day) -> Text {
 
   // Even a repeat is worth it, to save the day's last cone.
   is_last_cone = visit.cones.in_stack + visit.cones.on_paddle == 0
-  if visit.cones.in_hand > 0 and (is_last_cone or not mood.tricks.has(:take_back)) {
+  is_worth_taking = is_last_cone or not mood.tricks.has(:take_back)
+  if visit.cones.in_hand > 0 and is_worth_taking and can_do(:take_back, visit) {
     return how_to(:take_back)
   }
 
@@ -151,14 +152,36 @@ pub fn advice(day: Day) -> Text {
     return "That's out of their reach. Swing forward to tempt them."
   }
 
-  if not mood.tricks.has(mood.favorite) { return "♥ {how_to(mood.favorite)}" }
-
-  fresh = suggestion(mood)
-  if fresh is some(trick) { how_to(trick) } else { "They've seen it all. Enter serves the scoop." }
+  what_next(visit)
 }
 
-// A fresh trick, and one that they haven't watched if there is any.
-fn suggestion(mood: Mood) -> Trick? {
-  fresh = Trick.all.filter(trick => not mood.tricks.has(trick))
-  fresh.first_where(trick => not mood.watched.has(trick)) else fresh.first()
+fn what_next(visit: Visit) -> Text {
+  mood = visit.mood
+  if suggestion(visit) is some(trick) {
+    if trick == mood.favorite { "♥ {how_to(trick)}" } else { how_to(trick) }
+  } else if Trick.all.all(trick => mood.tricks.has(trick)) {
+    "They've seen it all. Enter serves the scoop."
+  } else {
+    "No fresh trick can be done from here. Enter serves the scoop."
+  }
+}
+
+// A fresh trick that can be done: the favorite, or else one that they haven't watched if there is
+// any.
+fn suggestion(visit: Visit) -> Trick? {
+  mood = visit.mood
+  choices = Trick.all.filter(trick => not mood.tricks.has(trick) and can_do(trick, visit))
+  if choices.has(mood.favorite) { return mood.favorite }
+  choices.first_where(trick => not mood.watched.has(trick)) else choices.first()
+}
+
+fn can_do(trick: Trick, visit: Visit) -> Bool {
+  match trick {
+    :take_back => visit.cones.has_room()
+    :empty_cone => visit.cones.on_paddle + visit.cones.in_stack >= 2
+    :sky_high => visit.paddle.can_swing(:up)
+    :limbo => visit.paddle.can_swing(:down)
+    :nose_tickler => visit.paddle.can_swing(:forward)
+    else => true
+  }
 }

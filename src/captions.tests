@@ -1,5 +1,6 @@
 import random
 import ./customers { Customer }
+import ./mood { Mood }
 import ./paddle { Direction }
 import ./seller { first_day, perform, serve }
 import ./stage { dodge, finish, visit_with, wait, wait_until }
@@ -152,14 +153,33 @@ test "after the favorite, the advice suggests unwatched tricks before watched on
   expect advice(game.day).starts_with("Reel in")
 }
 
+// A visit with two cones, at the starting station, where any trick can be done.
+fn visit_in(mood: Mood) -> Visit { Visit.new(:granny, mood, 0, visit_with(:granny, 2).cones) }
+
 test "a watched trick is suggested once no other is fresh" {
   var mood = Mood.new(100, :ding_dong, watched: [:sky_high, :limbo]), suggested = List<Trick>()
-  while suggestion(mood) is some(trick) {
+  while suggestion(visit_in(mood)) is some(trick) {
     suggested.push(trick)
     mood.enjoy(trick)
   }
 
   expect suggested.size == 12 and suggested[10..] == [:sky_high, :limbo]
+}
+
+test "the advice is to serve once every fresh trick is ruled out, even the favorite" {
+  (last, direction) = each(
+    (Trick.sky_high, Direction.up),
+    (Trick.limbo, Direction.down),
+    (Trick.nose_tickler, Direction.forward),
+  )
+  var mood = Mood.new(100, each(last, Trick.ding_dong))
+  for trick in Trick.all.filter(trick => trick != last) { mood.enjoy(trick) }
+  var visit = visit_in(mood)
+  expect what_next(visit).contains(last.title)
+  visit.play(:swing(direction))
+  expect what_next(visit) == "No fresh trick can be done from here. Enter serves the scoop."
+  mood.enjoy(last)
+  expect what_next(visit_in(mood)) == "They've seen it all. Enter serves the scoop."
 }
 
 test "a close shave isn't marked once the visit's ending takes over the banner" {
