@@ -1,6 +1,7 @@
 // A Session runs the view with no terminal.
 import random
 import ./customers { Customer }
+import ./geometry { Point }
 import ./seller { after_tickling_granny, first_day, perform, run_until, see_off, serve, serve_with }
 import ./tricks { Trick }
 import ./visit { Visit }
@@ -793,4 +794,16 @@ test "the advice passes over a Sky high from the top row" {
   expect player.advice().starts_with("Limbo")
   player.press("s")
   expect player.advice().starts_with("Sky high")
+}
+
+test "a cone that's caught as it passes the middle row is drawn back along that row" {
+  var player = teasing(first_day())
+  player.wait_for("NOW!")
+  player.press("w")
+  expect player.dodge("ss", lead: 2).contains("TWIST!")
+  expect player.twist_free().contains("Empty cone! +12")
+  player.let_paddle_stop()
+  expect player.state.day.visit.paddle.tip == Point { x: 37, y: 16 }
+  player.press("d")
+  expect player.let_cone_go().contains("Take-back! +16") and player.delight() == 38
 }
