@@ -214,11 +214,12 @@ pub fn Visit.tick(edit self) {
   claim has_moved_cones_fairly(old self, self)
   claim if old @ending is none { twists_fairly(old self, self) }
 
-  // A twist that works sends the paddle back from the hand, and withdraws any offer. A tick does
-  // nothing else to an offer, or to where the paddle is headed. So only a key can end the recoil,
-  // and allow a pick-up.
+  // A twist that works sends the paddle back from the hand, along the nearest row, and withdraws
+  // any offer. A tick does nothing else to an offer, or to where the paddle is headed. So only a
+  // key can end the recoil, and allow a pick-up.
   claim if felt(old self, self) is some(:napkin | :cone(_, _)) {
     4 <= @paddle.tip.x - @paddle.station().x <= 14
+      and is_nearest_row(@paddle.station().y, @paddle.tip.y)
       and @paddle.is_recoiling
       and not @paddle.is_offered
   } else {

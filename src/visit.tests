@@ -289,6 +289,7 @@ test "however the cones came to be caught, a twist scores one trick and draws th
         twist_free(edit visit)
         wait_until(edit visit, now => now.reach.hand.pose is not :closed(_))
         expect visit.mood.tricks.size == 1 and visit.paddle.tip.x < caught_at.x
+        expect (visit.paddle.tip.y - caught_at.y).abs() <= 3
       }
 
       begun.tick()

@@ -60,6 +60,11 @@ spec fn is_at_mouth(before: Visit, after: Visit) -> Bool {
   -2 <= scoop.x - at.x <= 2 and -2 <= scoop.y - mouth_y <= 2
 }
 
+// The rows are at 10, 16 and 22, and the middle one wins a tie.
+spec fn is_nearest_row(row: Int, height: Int) -> Bool {
+  if row == 16 { -3 <= height - row <= 3 } else { -3 < height - row < 3 }
+}
+
 // The sight shows the paddle where it has got to on this tick. It shows an offer just when the
 // player has made one, and the cone has come to rest the right way up.
 spec fn is_picture_of(sight: Sight, before: Visit, after: Visit) -> Bool {
