@@ -59,10 +59,12 @@
   direction. A flip always does something, and so does starting a twist, even with no cone to spare.
 - A twist may come up to 200 ms before the catch. If no hand takes hold, the napkin or a spare cone
   falls off. The last cone only comes off in a hand.
-- A twist that works withdraws any offer, scores, and draws the paddle back one station from where
-  it was caught. Picking the cone up again needs a swing, a flip or an offer after that, and even a
-  swing at the edge counts. The customer drops the empty cone or the napkin about a second and a
-  half after catching it.
+- A twist that works withdraws any offer, scores, and draws the paddle back one station along the
+  row nearest to where it was caught, wherever it was headed. Halfway between two rows, that's the
+  middle one. A fetch that was under way is finished first.
+- Picking the cone up again needs a swing, a flip or an offer after the twist, and even a swing at
+  the edge counts. The customer drops the empty cone or the napkin about a second and a half after
+  catching it.
 - If a miss fits several tricks, the order is False promise, Ding dong, Somersault, and then the
   direction in which the cone went farthest. It's a Somersault if the cone has turned at all from
   how the customer saw it, and a False promise only if they saw it held out, upright and at rest.

@@ -67,10 +67,11 @@ that the paddle, a reaching hand or a falling cone travels.
   and every cone that's taken back scores one trick, unless an offer stands. Nothing else does, and
   no key scores by itself. A miss is named from where the scoop and the cone went, in the order that
   NOTES.md gives, and a catch by what the hand was left with (src/visit.stet and src/tricks.stet).
-- **A Take-back needs a move.** A twist that works sends the paddle back, and the empty cone isn't
-  picked up without a swing, a flip or an offer. After one, it's picked up just when the scoop is
-  within two pixels of its mouth and there's room for it, however the paddle is flipped. The mouth
-  is above the hand, or below it after a Dunce cap (src/visit.stet).
+- **A Take-back needs a move.** A twist that works sends the paddle back, along the row nearest to
+  the catch, and the empty cone isn't picked up without a swing, a flip or an offer. After one, it's
+  picked up just when the scoop is within two pixels of its mouth and there's room for it, however
+  the paddle is flipped. The mouth is above the hand, or below it after a Dunce cap
+  (src/visit.stet).
 - **A close shave comes only from a miss that scores, and pays once.** The miss is a close shave if,
   and only if, the hand would have caught the cones where they were two ticks before. It leaves 6
   more points of delight than the dodge otherwise would, up to 100, except that a repeat always ends

@@ -13,6 +13,7 @@ type Turn = Int where 0 <= it <= 4
 const column_x = [27, 37, 46, 55]
 const row_y = [10, 16, 22]
 const half_a_swing = 5
+const half_a_row = 3
 const speed = 3
 
 // The way from the scoop to the middle of the cones, at each stage of a flip.
@@ -111,11 +112,14 @@ pub fn Paddle.give_in(edit self) {
 
 pub fn Paddle.withdraw_offer(edit self) { @is_offered = false }
 
-// Draws back one station from the one that it's nearest, wherever it was headed.
+// Draws back one station from the one that it's nearest, wherever it was headed. Halfway between
+// two rows, it takes the middle one.
 pub fn Paddle.recoil(edit self) {
   @is_offered = false
   @is_recoiling = true
   @column = column_x.find_last_where(x => x + half_a_swing <= @tip.x) else 0
+  below_middle = @tip.y - row_y[1]
+  @row = if below_middle < -half_a_row { 0 } else if below_middle > half_a_row { 2 } else { 1 }
 }
 
 // Moves for one tick, toward the supplies or else toward its station.

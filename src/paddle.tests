@@ -51,3 +51,12 @@ test "fetching goes to the supplies, and comes back to the same station" {
   paddle.settle()
   expect paddle.tip == Point { x: 46, y: 22 }
 }
+
+test "halfway between two rows, a recoil takes the middle one, wherever it was headed" {
+  var paddle = after_swings([])
+  paddle.swing(each(Direction.up, :down))
+  paddle.glide(false)
+  for _ in 0..each(0..3) { paddle.swing(each(Direction.up, :down)) }
+  paddle.recoil()
+  expect paddle.station() == Point { x: 37, y: 16 }
+}
