@@ -1,10 +1,10 @@
 # Notes
 
 ## Open questions
-- **Should a close shave let a repeat raise delight?** Every close shave is meant to pay 6 more, but
-  a first repeat only costs 5, and no repeat costs more delight than is left. The full 6 would make
-  those repeats free or profitable, against rule 4. For now rule 4 wins, on just those dodges: the
-  customer ends one point lower than before, or stays at 0. So a first repeat is -1, and not +1.
+- **Should a cone that's caught in mid-flip stay at its slant?** The hand is drawn holding every
+  cone straight, so that's where its mouth is. High up, that can put the mouth above anywhere that
+  the scoop can go, and the cone can't be taken back. That's about one cone in a thousand, when keys
+  are pressed at random. Keeping the slant would mend it, but would change the picture.
 
 ## Rules that must always hold
 1. **Customers don't cheat.** A hand reaches using only what its owner saw at least one reaction
@@ -15,7 +15,8 @@
 3. **No cone appears or vanishes.** Every cone is on the paddle, in a hand, in the stack or on the
    ground. A served cone counts as in a hand for the rest of the day, and a dropped one as on the
    ground from the moment that it starts to fall.
-4. **Fresh tricks build delight, and repeats wear it down.**
+4. **Fresh tricks build delight, and repeats wear it down.** A close shave never lets a repeat raise
+   delight. The customer ends at least a point down, or at 0.
 5. **The tip is earned by timing.** It follows the delight at the moment that the scoop changes
    hands, stalling never raises it, and nobody tips twice or without their ice cream.
 6. **The game never gets stuck.** Every customer leaves in the end, whatever I press.
@@ -36,8 +37,9 @@
     leaves 6 more points of delight than the same dodge otherwise would, never doubled or halved, as
     far as the limit of 100 and rule 4 allow.
 14. **A trick that isn't a close shave gets none of those points.**
-15. **An empty cone is picked up just when I bring the scoop to its mouth with room for it,** however
-    the paddle is flipped. The scoop has to come within two pixels, after a move since the twist.
+15. **An empty cone is picked up just when I bring the scoop to its mouth with room for it,**
+    however the paddle is flipped. The scoop has to come within two pixels, after a move since the
+    twist.
 16. **A key that can do nothing never withdraws my offer.**
 17. **During a turn, the advice never names a trick that's ruled out,** even the favorite. Those are
     a Take-back while the paddle is full, an Empty cone while the paddle and the stack have fewer
@@ -59,6 +61,7 @@
   direction. A flip always does something, and so does starting a twist, even with no cone to spare.
 - A twist may come up to 200 ms before the catch. If no hand takes hold, the napkin or a spare cone
   falls off. The last cone only comes off in a hand.
+- Space does nothing while an earlier twist is still under way.
 - A twist that works withdraws any offer, scores, and draws the paddle back one station along the
   row nearest to where it was caught, wherever it was headed. Halfway between two rows, that's the
   middle one. A fetch that was under way is finished first.
@@ -93,7 +96,8 @@
   advice.
 - The advice suggests the favorite, then unwatched tricks, and then watched ones. While a hand holds
   an empty cone, a fresh Take-back comes before them all, watched or not. It passes over any that
-  rule 17 rules out, and advises serving if that leaves none. The greeting always names the favorite.
+  rule 17 rules out, and advises serving if that leaves none. The greeting always names the
+  favorite.
 - The next in line laughs at a fresh trick, and is bored by a repeat. They never hide the paddle,
   the customer, a caption or a dropped cone.
 - "3/6" means the third turn. The takings list customers in the order of their turns, and then any
@@ -107,4 +111,5 @@
   day and isn't remembered, and its prompt is hidden. Time that's paused, or spent in a window
   that's too small, doesn't count. P and Q work throughout, and Enter still ends a pause.
 - The game waits between customers, and while the window is too small, when only Q works.
+- Q quits at once, without asking.
 - Nothing is saved. The best day's tips are remembered until the program ends.

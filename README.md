@@ -6,7 +6,8 @@ delight turns to annoyance. A day is a line of six customers, and twenty cones.
     stet build
     tmp/main
 
-It needs a UTF-8 terminal of at least 80 by 24, and looks best with 256 colors.
+It needs a UTF-8 terminal of at least 80 by 24, and looks best with 256 colors. With only 16, the
+ghost, the cone counts and the sign for who's next can be hard to see.
 
 ## Playing
 | Key | What it does |
@@ -18,12 +19,12 @@ It needs a UTF-8 terminal of at least 80 by 24, and looks best with 256 colors.
 | Enter | Begin, or hold the scoop out to serve it. Any other move that does something withdraws the offer |
 | Tab | Before a turn, swap the customer at the stall with the next in line |
 | P or ? | Pause, and list the twelve tricks, with what each is worth to this customer |
-| Q | Quit |
+| Q | Quit at once |
 
 Hold still, and the hand winds up and lunges. **Dodge** at `NOW!` and it closes on air, but move too
 soon and they see it. The pale ghost is where they think the cone is. Or let them catch it, and
-**twist** before they react, to leave them holding an empty cone or a napkin. An offer
-gets its `NOW!` too: hold still to serve, or dodge for a False promise.
+**twist** before they react, to leave them holding an empty cone or a napkin. An offer gets its
+`NOW!` too: hold still to serve, or dodge for a False promise.
 
 Fresh tricks build delight, their favorite (♥) counts double, and each repeat costs more than the
 last. The tip follows their delight when they get the scoop. It's halved if they snatch it, and

@@ -321,6 +321,16 @@ test "a twist works from just before the catch until the customer has had time t
   }
 }
 
+test "Space does nothing while an earlier twist is still under way, even to an offer" {
+  var visit = visit_with(:granny, 2)
+  visit.play(:twist)
+  wait(edit visit, each(0..5))
+  if each(false, true) { visit.play(:offer) }
+  before = copy visit
+  visit.play(:twist)
+  expect visit == before
+}
+
 test "a twist with no hand there drops a spare cone, but never the last" {
   var visit = visit_with(:granny, 2)
   for _ in 0..3 {
