@@ -1,11 +1,5 @@
 # Notes
 
-## Open questions
-- **Should a cone that's caught in mid-flip stay at its slant?** The hand is drawn holding every
-  cone straight, so that's where its mouth is. High up, that can put the mouth above anywhere that
-  the scoop can go, and the cone can't be taken back. That's about one cone in a thousand, when keys
-  are pressed at random. Keeping the slant would mend it, but would change the picture.
-
 ## Rules that must always hold
 1. **Customers don't cheat.** A hand reaches using only what its owner saw at least one reaction
    delay ago. A hand that has closed stays where it is for at least that delay, whatever it feels,

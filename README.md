@@ -6,8 +6,7 @@ delight turns to annoyance. A day is a line of six customers, and twenty cones.
     stet build
     tmp/main
 
-It needs a UTF-8 terminal of at least 80 by 24, and looks best with 256 colors. With only 16, the
-ghost, the cone counts and the sign for who's next can be hard to see.
+It needs a UTF-8 terminal of at least 80 by 24, and looks best with 256 colors.
 
 ## Playing
 | Key | What it does |
@@ -53,6 +52,13 @@ Only the next in line watches a turn, and it changes their own:
 
 Before a turn, Tab swaps the first two, and Tab again swaps them back. Whoever is sent back watches
 that turn too, remembers all that they've watched, and then insists on their own.
+
+## Known limits
+- With only 16 colors, some things are hard to see, such as the ghost, the cone counts and the sign
+  for who's next.
+- With the paddle flipped on the top row, a cue can cover part of a banner or a remark.
+- The hand holds every cone straight. So a cone that's caught high up in mid-flip may have its mouth
+  out of the scoop's reach, and then it can't be taken back.
 
 ## What's proved
 These rules are proved for every order of moves and ticks. A tick is one step of the game, and there
