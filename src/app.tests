@@ -1,5 +1,5 @@
 import ./tricks { Trick }
-import ./seller {
+import ./game_helpers {
   after_tickling_granny, begin, draw_back, first_day, perform, run_until, see_off, serve,
   serve_with,
 }

@@ -2,8 +2,8 @@ import random
 import ./customers { Customer }
 import ./mood { Mood }
 import ./paddle { Direction }
-import ./seller { first_day, perform, serve }
-import ./stage { dodge, finish, visit_with, wait, wait_until }
+import ./game_helpers { first_day, perform, serve }
+import ./visit_helpers { dodge, finish, visit_with, wait, wait_until }
 import ./visit { Move }
 
 test "a dodge on any tick that says NOW! fools any customer" {

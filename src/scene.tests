@@ -2,7 +2,7 @@ import random
 import extra/tui { Frame }
 import ./cones { Cones, fits_in_picture }
 import ./hud
-import ./stage { dodge, finish, visit_with, wait_until }
+import ./visit_helpers { dodge, finish, visit_with, wait_until }
 import ./visit { Move }
 
 test "the face follows the mood" {

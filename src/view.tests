@@ -2,7 +2,9 @@
 import random
 import ./customers { Customer }
 import ./geometry { Point }
-import ./seller { after_tickling_granny, first_day, perform, run_until, see_off, serve, serve_with }
+import ./game_helpers {
+  after_tickling_granny, first_day, perform, run_until, see_off, serve, serve_with,
+}
 import ./tricks { Trick }
 import ./visit { Visit }
 

@@ -1,5 +1,5 @@
 import random
-import ./stage { dodge, finish, twist_free, visit_with, wait, wait_until }
+import ./visit_helpers { dodge, finish, twist_free, visit_with, wait, wait_until }
 
 test "every dodge works on every customer" {
   var visit = visit_with(each(Customer.all), 1)
