@@ -1,25 +1,25 @@
 import ./tricks { Trick }
 import ./game_helpers {
-  after_tickling_granny, begin, draw_back, first_day, perform, run_until, see_off, serve,
-  serve_with,
+  after_tickling_granny, begin, draw_back, first_day, perform, see_off, serve, serve_with,
 }
+import ./wait_helpers { play_until, wait, wait_until, whole_day }
 
 test "a new day keeps the best score" {
   var app = App.new(1)
-  while app.best is none {
-    app.obey(:proceed)
-    app.tick()
-  }
-
+  play_until(edit app, now => now.best is not none, (edit now) => now.obey(:proceed), whole_day)
   expect app.best == 47 and app.day.tips() == 0 and app.day.line.turn == 0
 }
 
 // Plays a day to its end and begins the next. Scoops that aren't served get snatched.
 fn App.play_day(edit self, is_serving: Bool) {
-  while not @day.is_over() {
-    if is_serving or @day.phase is :greeting(_) { @obey(:proceed) }
-    @tick()
-  }
+  play_until(
+    edit self,
+    now => now.day.is_over(),
+    (edit now) => {
+      if is_serving or now.day.phase is :greeting(_) { now.obey(:proceed) }
+    },
+    whole_day,
+  )
 
   @obey(:proceed)
 }
@@ -92,9 +92,9 @@ test "a favorite doubles a watched trick, however often they saw it" {
 test "a miss that scored nothing teaches nothing" {
   var app = first_day(todds_favorite: :nose_tickler)
   begin(edit app)
-  run_until(edit app, now => now.day.visit.reach.hand.pose is :lunging(10))
+  wait_until(edit app, now => now.day.visit.reach.hand.pose is :lunging(10))
   app.obey(:proceed)
-  run_until(edit app, now => now.day.visit.reach.hand.pose is :closed(_))
+  wait_until(edit app, now => now.day.visit.reach.hand.pose is :closed(_))
   expect app.day.phase is :teasing
   expect see_off(edit app) == 4 and app.delight() == 12
   expect perform(edit app, :nose_tickler) == 32
@@ -111,7 +111,7 @@ test "watching a snatch teaches its tricks, but warms nobody up" {
 test "waiting in line costs 75 ticks of patience at most" {
   var app = first_day()
   draw_back(edit app)
-  for _ in 0..825 { app.tick() }
+  wait(edit app, 825)
   expect app.day.phase is :farewell(0) and app.day.receipts[0].ending is :stormed_off
   expect see_off(edit app) == 0 and app.delight() == 10 and app.patience() == 475
 }

@@ -3,20 +3,24 @@ import ./customers { Customer }
 import ./mood { Mood }
 import ./paddle { Direction }
 import ./game_helpers { first_day, perform, serve }
-import ./visit_helpers { dodge, finish, visit_with, wait, wait_until }
+import ./visit_helpers { dodge, finish, visit_with }
 import ./visit { Move }
+import ./wait_helpers { play_until, wait, wait_until, whole_turn }
 
 test "a dodge on any tick that says NOW! fools any customer" {
   var visit = visit_with(each(Customer.all), 1), chances = 0
   wait_until(edit visit, now => cue(now) == :dodge)
-  while cue(visit) == :dodge {
-    var trial = copy visit
-    trial.play(:swing(:up))
-    wait(edit trial, 10)
-    expect trial.mood.tricks == [:sky_high]
-    chances += 1
-    visit.tick()
-  }
+  play_until(
+    edit visit,
+    now => cue(now) != :dodge,
+    (edit now) => {
+      var trial = copy now
+      trial.play(:swing(:up))
+      wait(edit trial, 10)
+      expect trial.mood.tricks == [:sky_high]
+      chances += 1
+    },
+  )
 
   expect chances >= 8 and cue(visit) == :twist
 }
@@ -44,9 +48,9 @@ test "a trick is a repeat even with others in between, and the complaints don't 
   var day = Day.new(1), remarks = List<Text>()
   day.begin_teasing()
   for move in [Move.swing(:up), :flip, :swing(:down), :flip, :flip, :flip, :flip] {
-    while day.visit.reach.hand.pose is not :lunging(5) { day.tick() }
+    wait_until(edit day, now => now.visit.reach.hand.pose is :lunging(5))
     day.play(move)
-    for _ in 0..5 { day.tick() }
+    wait(edit day, 5)
     remarks.push(remark(day) else "")
   }
 
@@ -69,9 +73,9 @@ test "the advice and the remarks follow a visit that's left too long" {
   day.play(:swing(:back))
   day.play(:swing(:back))
   expect advice(day).contains("out of their reach") and remark(day) is none
-  while not day.visit.mood.is_annoyed() { day.tick() }
+  wait_until(edit day, now => now.visit.mood.is_annoyed(), whole_turn)
   expect advice(day).contains("melting") and remark(day) == "Just GIVE it to me!"
-  while day.phase is :teasing { day.tick() }
+  wait_until(edit day, now => now.phase is not :teasing)
   expect remark(day) == "Keep your ice cream!"
 }
 
@@ -87,7 +91,7 @@ fn down_to(in_stack: Int) -> Day {
   while day.visit.cones.in_stack > in_stack or day.visit.cones.on_paddle > 1 {
     day.play(if day.visit.cones.on_paddle > 1 { :twist } else { :fetch_cone })
     before = day.visit.cones.on_paddle
-    while day.visit.cones.on_paddle == before { day.tick() }
+    wait_until(edit day, now => now.visit.cones.on_paddle != before)
   }
 
   day
@@ -96,7 +100,7 @@ fn down_to(in_stack: Int) -> Day {
 test "the advice is to take back the day's last cone, even if that's a repeat" {
   var day = down_to(0)
   for _ in 0..2 {
-    while not day.visit.is_held() { day.tick() }
+    wait_until(edit day, now => now.visit.is_held())
     day.play(:twist)
     day.tick()
     expect advice(day).starts_with("Take-back")
@@ -129,14 +133,17 @@ test "the advice never names a key that can't help, as the cones run out" (seed:
 test "a miss during an offer gets no banner or remark, and isn't on the receipt" {
   var day = Day.new(1)
   day.begin_teasing()
-  while cue(day.visit) != :dodge { day.tick() }
+  wait_until(edit day, now => cue(now.visit) == :dodge)
   day.play(:offer)
   var has_missed = false
-  while day.phase is :teasing {
-    expect banner(day.visit) is none and remark(day) is none
-    if day.visit.reach.hand.pose is :closed(_) { has_missed = true }
-    day.tick()
-  }
+  play_until(
+    edit day,
+    now => now.phase is not :teasing,
+    (edit now) => {
+      expect banner(now.visit) is none and remark(now) is none
+      if now.visit.reach.hand.pose is :closed(_) { has_missed = true }
+    },
+  )
 
   expect has_missed and day.receipts[0].different_tricks == 0 and day.tips() == 4
 }

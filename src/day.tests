@@ -1,22 +1,26 @@
 import ./mood { Mood }
+import ./wait_helpers { play_until, wait, wait_until, whole_day }
 
 // Plays a whole day, asking `player` for its moves before each tick.
 fn play_day(seed: Int, player: fn(Visit) -> List<Move>) -> Day {
   var day = Day.new(seed)
-  for _ in 0..20_000 {
-    if day.phase is :closed(_) { return day }
-    day.begin_teasing()
-    for move in player(day.visit) { day.play(move) }
-    day.tick()
-  }
+  play_until(
+    edit day,
+    now => now.phase is :closed(_),
+    (edit now) => {
+      now.begin_teasing()
+      for move in player(now.visit) { now.play(move) }
+    },
+    whole_day,
+  )
 
-  panic("the day never ended")
+  day
 }
 
 test "a customer's patience lasts until the player begins" {
   var day = Day.new(1)
   day.play(:flip)
-  for _ in 0..2000 { day.tick() }
+  wait(edit day, 2000)
   expect day.phase is :greeting(_) and day.visit == Day.new(1).visit
 }
 
@@ -164,7 +168,7 @@ test "with any swaps and any play, a day follows a plain model of the line" (see
     for _ in 0..rng.below(4) {
       day.swap()
       if queue.size > 1 and not queue[0].was_sent_back { queue.swap(0, 1) }
-      for _ in 0..rng.below(30) { day.tick() }
+      wait(edit day, rng.below(30))
     }
 
     current = queue.remove(0)
@@ -188,7 +192,7 @@ test "with any swaps and any play, a day follows a plain model of the line" (see
       if day.visit.ending == :served { watcher.delight += day.visit.mood.delight / 5 }
     }
 
-    while day.phase is :farewell(_) { day.tick() }
+    wait_until(edit day, now => now.phase is not :farewell(_))
   }
 
   expect day.receipts.map(receipt => receipt.customer) == turns

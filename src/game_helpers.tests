@@ -2,6 +2,7 @@
 import ./app { App }
 import ./paddle { Direction }
 import ./tricks { Trick }
+import ./wait_helpers { wait, wait_until, whole_turn }
 
 // These were found by trying each in turn.
 table seed_for(grannys_favorite: Trick, todds_favorite: Trick) -> Int {
@@ -22,15 +23,6 @@ pub fn first_day(todds_favorite: Trick = :ding_dong, grannys_favorite: Trick = :
   game
 }
 
-pub fn run_until(edit game: App, is_done: fn(App) -> Bool) {
-  for _ in 0..5000 {
-    if is_done(game) { return }
-    game.tick()
-  }
-
-  panic("it never happened")
-}
-
 pub fn begin(edit game: App) {
   if game.day.phase is :greeting(_) { game.obey(:proceed) }
 }
@@ -45,9 +37,9 @@ pub fn perform(edit game: App, trick: Trick) -> Int {
   }
 
   begin(edit game)
-  run_until(edit game, now => now.day.visit.reach.hand.pose is :lunging(5))
+  wait_until(edit game, now => now.day.visit.reach.hand.pose is :lunging(5))
   game.obey(:move(:swing(out)))
-  for _ in 0..5 { game.tick() }
+  wait(edit game, 5)
   game.obey(:move(:swing(home)))
   expect game.day.visit.mood.tricks.last() == trick
   game.day.visit.mood.delight
@@ -60,7 +52,7 @@ pub fn draw_back(edit game: App) {
 
 // Waits until the next customer is at the stall, or it has closed. Returns the last one's tip.
 pub fn see_off(edit game: App) -> Int {
-  run_until(edit game, now => now.day.phase is :greeting(_) | :closed(_))
+  wait_until(edit game, now => now.day.phase is :greeting(_) | :closed(_), whole_turn)
   game.day.receipts.last()?.tip else panic("nobody has had a turn")
 }
 
@@ -72,18 +64,19 @@ pub fn serve(edit game: App) -> Int {
   tip
 }
 
+// The patience that the customer would be served with, if the scoop were offered now.
+fn patience_if_offered(game: App) -> Int {
+  var trial = copy game
+  trial.obey(:proceed)
+  wait_until(edit trial, now => now.day.phase is :farewell(_))
+  trial.day.visit.mood.patience
+}
+
 // Stays out of reach for just long enough that they're served with this much patience left.
 pub fn serve_with(edit game: App, patience: Int) -> Int {
   draw_back(edit game)
-  while game.day.visit.mood.patience > patience {
-    var trial = copy game
-    trial.obey(:proceed)
-    run_until(edit trial, now => now.day.phase is :farewell(_))
-    if trial.day.visit.mood.patience == patience { return serve(edit game) }
-    game.tick()
-  }
-
-  panic("they can't be served on that tick")
+  wait_until(edit game, now => patience_if_offered(now) == patience, whole_turn)
+  serve(edit game)
 }
 
 // Granny has had a Nose tickler, and been served at 20 in a turn of 259 ticks.

@@ -1,3 +1,5 @@
+import ./wait_helpers { steps_until }
+
 fn cone_at(x: Int, y: Int) -> Sight {
   grip = Point { x, y }
   Sight { tip: grip.moved(0, -5), grip, has_cone: true, is_offered: false }
@@ -5,12 +7,7 @@ fn cone_at(x: Int, y: Int) -> Sight {
 
 // Shows the hand one sight until it takes a pose, and returns how many ticks that took.
 fn Hand.watch(edit self, sight: Sight, until: fn(Pose) -> Bool) -> Int {
-  for ticks in 0..100 {
-    if until(@pose) { return ticks }
-    @step(sight)
-  }
-
-  panic("the hand never took that pose")
+  steps_until(edit self, now => until(now.pose), (edit now) => now.step(sight), limit: 100)
 }
 
 test "a hand winds up, lunges and closes on a cone that holds still" (rhythm: u8) {

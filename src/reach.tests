@@ -1,4 +1,5 @@
 import ./geometry { Point }
+import ./wait_helpers { steps_until }
 
 fn cone_at(y: Int) -> Sight {
   grip = Point { x: 46, y }
@@ -15,7 +16,11 @@ test "the hand goes for where the cone was exactly one delay ago" (delay: Delay)
 
 test "a hand that has closed stays put for longer than the delay" (delay: Delay) {
   var reach = Reach.new(delay, 0)
-  while reach.hand.pose is not :snapping { reach.step(cone_at(21)) }
+  _ = steps_until(
+    edit reach,
+    now => now.hand.pose is :snapping,
+    (edit now) => now.step(cone_at(21)),
+  )
   for _ in 0..=delay {
     reach.step(cone_at(15))
     expect reach.hand.at == Point { x: 46, y: 21 } and reach.hand.pose is :closed(_)

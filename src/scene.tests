@@ -2,8 +2,9 @@ import random
 import extra/tui { Frame }
 import ./cones { Cones, fits_in_picture }
 import ./hud
-import ./visit_helpers { dodge, finish, visit_with, wait_until }
+import ./visit_helpers { dodge, finish, visit_with }
 import ./visit { Move }
+import ./wait_helpers { wait, wait_until }
 
 test "the face follows the mood" {
   var visit = visit_with(:granny, 1)
@@ -56,12 +57,12 @@ fn has_ink(picture: Picture, at: Point, ink: Ink) -> Bool {
 test "the ghost stays where the cone was until the customer has seen it move" {
   var day = Day.new(1)
   day.begin_teasing()
-  for _ in 0..21 { day.tick() }
+  wait(edit day, 21)
   was_at = day.visit.paddle.grip()
   day.play(:swing(:back))
-  for _ in 0..20 { day.tick() }
+  wait(edit day, 20)
   expect has_ink(paint(day), was_at, ghostly[1])
-  for _ in 0..3 { day.tick() }
+  wait(edit day, 3)
   expect not has_ink(paint(day), was_at, ghostly[1])
 }
 
@@ -73,7 +74,7 @@ test "at every station, either way up, a cone is picked up at the rim that's dra
   for _ in 0..each(0..3) { day.play(:swing(:down)) }
   if each(false, true) { day.play(:flip) }
   station = day.visit.paddle.station()
-  while not day.visit.is_held() { day.tick() }
+  wait_until(edit day, now => now.visit.is_held())
   day.play_and_wait([:twist], 10)
   rim = station.toward(day.visit.reach.hand.at, 1)
   expect has_ink(paint(day), rim, waffle[0])
@@ -102,13 +103,13 @@ fn is_unclipped(cone: Point) -> Bool {
 
 fn Day.play_and_wait(edit self, moves: [Move], ticks: Int) {
   for move in moves { @play(move) }
-  for _ in 0..ticks { @tick() }
+  wait(edit self, ticks)
 }
 
 // Follows the next cone that's dropped, all the way down to where it's painted on the ground.
 fn expect_to_see_it_fall(edit day: Day) {
   next = day.visit.cones.on_ground.size
-  while day.visit.cones.on_ground.size == next { day.tick() }
+  wait_until(edit day, now => now.visit.cones.on_ground.size != next)
   for _ in 0..picture.height {
     expect is_unclipped(day.visit.cones.on_ground[next])
     day.tick()
@@ -129,7 +130,7 @@ test "a Dunce cap that's dropped from the top front station stays in the picture
 
   for _ in 0..3 { day.play(:swing(:forward)) }
   for move in [Move.swing(:up), :flip] { day.play(move) }
-  while not day.visit.is_held() { day.tick() }
+  wait_until(edit day, now => now.visit.is_held())
   day.play(:twist)
   expect_to_see_it_fall(edit day)
 
@@ -216,7 +217,7 @@ test "the next in line laughs at a fresh trick, and is bored by a repeat" {
   (cheek, eyelid) = (watchers_neck.moved(-3, -4), watchers_neck.moved(-3, -5))
   (blush, black) = (in_shadow(ink_of('P')), ink_of('K'))
   for is_fresh in [true, false] {
-    while day.visit.reach.hand.pose is not :lunging(5) { day.tick() }
+    wait_until(edit day, now => now.visit.reach.hand.pose is :lunging(5))
     expect not has_ink(paint(day), cheek, blush) and not has_ink(paint(day), eyelid, black)
     day.play_and_wait([:flip], 5)
     expect has_ink(paint(day), cheek, blush) == is_fresh
@@ -244,7 +245,7 @@ test "whoever is next is drawn in their own hair and shirt, and nobody watches t
     }
 
     day.play(:offer)
-    while day.phase is :teasing | :farewell(_) { day.tick() }
+    wait_until(edit day, now => now.phase is :greeting(_) | :closed(_))
   }
 }
 

@@ -2,11 +2,10 @@
 import random
 import ./customers { Customer }
 import ./geometry { Point }
-import ./game_helpers {
-  after_tickling_granny, first_day, perform, run_until, see_off, serve, serve_with,
-}
+import ./game_helpers { after_tickling_granny, first_day, perform, see_off, serve, serve_with }
 import ./tricks { Trick }
 import ./visit { Visit }
+import ./wait_helpers { wait_until }
 
 type Player { state: App, session: ui.Session }
 
@@ -548,14 +547,14 @@ fn teasing(take state: App, keys: Str = "") -> Player {
 
 // Presses the keys `lead` ticks before the hand next closes, and returns the screen once it has.
 fn Player.dodge(edit self, keys: Str, lead: Size) -> Text {
-  run_until(edit @state, now => now.day.visit.reach.hand.pose == :lunging(lead))
+  wait_until(edit @state, now => now.day.visit.reach.hand.pose == :lunging(lead))
   @press(keys)
   @wait(lead)
   @screen()
 }
 
 fn Player.twist_free(edit self) -> Text {
-  run_until(edit @state, now => now.day.visit.is_held())
+  wait_until(edit @state, now => now.day.visit.is_held())
   @press(" ")
   @wait(1)
   @screen()
@@ -778,7 +777,7 @@ test "the advice passes over a favorite Empty cone once the day has just one con
     while player.state.day.visit.cones.on_ground.size < 19 - in_stack {
       before = player.state.day.visit.cones.on_paddle
       player.press(if before > 1 { " " } else { "c" })
-      run_until(edit player.state, now => now.day.visit.cones.on_paddle != before)
+      wait_until(edit player.state, now => now.day.visit.cones.on_paddle != before)
     }
 
     player.press("dd")

@@ -1,5 +1,6 @@
 import random
-import ./visit_helpers { dodge, finish, twist_free, visit_with, wait, wait_until }
+import ./visit_helpers { dodge, finish, twist_free, visit_with }
+import ./wait_helpers { steps_until, wait, wait_until }
 
 test "every dodge works on every customer" {
   var visit = visit_with(each(Customer.all), 1)
@@ -17,13 +18,8 @@ test "every dodge works on every customer" {
 
 // How long the hand takes to catch the cones, if no key is pressed.
 fn ticks_to_catch(start: Visit) -> Int {
-  var visit = copy start, ticks = 0
-  while not visit.is_held() {
-    visit.tick()
-    ticks += 1
-  }
-
-  ticks
+  var visit = copy start
+  steps_until(edit visit, now => now.is_held(), (edit now) => now.tick())
 }
 
 test "a dodge fools a customer only if it's within their reaction delay of the catch" {

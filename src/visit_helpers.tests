@@ -3,25 +3,13 @@ import ./cones { Cones }
 import ./customers { Customer }
 import ./mood { Mood }
 import ./visit { Move, Visit }
+import ./wait_helpers { wait, wait_until, whole_turn }
 
 // The customer's favorite trick is the bell.
 pub fn visit_with(customer: Customer, nested: Int) -> Visit {
   var cones = Cones.new()
   for _ in 0..nested { cones.nest() }
   Visit.new(customer, Mood.new(customer.patience, :ding_dong), 0, cones)
-}
-
-pub fn wait(edit visit: Visit, ticks: Int) {
-  for _ in 0..ticks { visit.tick() }
-}
-
-pub fn wait_until(edit visit: Visit, is_done: fn(Visit) -> Bool) {
-  for _ in 0..5000 {
-    if is_done(visit) { return }
-    visit.tick()
-  }
-
-  panic("it never happened")
 }
 
 // Makes these moves `lead` ticks before the next lunge lands, and waits for the hand to close.
@@ -38,4 +26,6 @@ pub fn twist_free(edit visit: Visit) {
   visit.tick()
 }
 
-pub fn finish(edit visit: Visit) { wait_until(edit visit, now => now.ending is not none) }
+pub fn finish(edit visit: Visit) {
+  wait_until(edit visit, now => now.ending is not none, whole_turn)
+}
