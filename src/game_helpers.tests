@@ -1,8 +1,10 @@
 // Helpers for tests that play out a day by the player's commands.
-import ./app { App }
+import ./app { App, Command }
+import ./customers { Customer }
 import ./paddle { Direction }
 import ./tricks { Trick }
-import ./wait_helpers { wait, wait_until, whole_turn }
+import ./visit { Visit }
+import ./wait_helpers { play_until, wait, wait_until, whole_day, whole_turn }
 
 // These were found by trying each in turn.
 table seed_for(grannys_favorite: Trick, todds_favorite: Trick) -> Int {
@@ -25,6 +27,14 @@ pub fn first_day(todds_favorite: Trick = :ding_dong, grannys_favorite: Trick = :
 
 pub fn begin(edit game: App) {
   if game.day.phase is :greeting(_) { game.obey(:proceed) }
+}
+
+// Begins each turn at once, and gives the commands that `seller` picks before each tick.
+pub fn sell_until(edit game: App, seller: fn(Visit) -> List<Command>, is_done: fn(App) -> Bool) {
+  play_until(edit game, is_done, (edit now) => {
+    begin(edit now)
+    for command in seller(now.day.visit) { now.obey(command) }
+  }, whole_day)
 }
 
 // Dodges the next lunge and swings back to the middle. Returns the customer's delight.
@@ -84,5 +94,14 @@ pub fn after_tickling_granny() -> App {
   var game = first_day()
   expect perform(edit game, :nose_tickler) == 20
   expect serve_with(edit game, patience: 750 - 259) == 8
+  game
+}
+
+// This customer's turn has just begun, and everyone before them was served at once.
+pub fn turn_of(customer: Customer) -> App {
+  var game = App.new(1)
+  game.obey(:proceed)
+  sell_until(edit game, _ => [:proceed], now => now.day.visit.customer == customer)
+  begin(edit game)
   game
 }

@@ -1,87 +1,29 @@
-// A Session runs the view with no terminal.
 import random
 import ./customers { Customer }
 import ./geometry { Point }
-import ./game_helpers { after_tickling_granny, first_day, perform, see_off, serve, serve_with }
+import ./game_helpers {
+  after_tickling_granny, first_day, perform, see_off, sell_until, serve, serve_with, turn_of,
+}
+import ./player_helpers { Player, meter }
 import ./tricks { Trick }
 import ./visit { Visit }
-import ./wait_helpers { wait_until }
-
-type Player { state: App, session: ui.Session }
-
-fn Player.new(size: (Int, Int) = (80, 24)) -> Player {
-  var player = Player { state: App.new(1), session: ui.Session.new(size) }
-  _ = player.screen()
-  player
-}
-
-fn Player.of(take state: App) -> Player {
-  var player = Player { state, session: ui.Session.new((80, 24)) }
-  _ = player.screen()
-  player
-}
-
-fn Player.screen(edit self) -> Text {
-  Player { state, session } = edit self
-  session.render((edit provider) => with ui.View = edit provider { show(edit state) }).text()
-}
-
-fn Player.press(edit self, keys: Str) {
-  @session.send_keys(keys)
-  _ = @screen()
-}
-
-fn Player.wait(edit self, ticks: Int) {
-  for _ in 0..ticks {
-    @session.advance(app.tick)
-    _ = @screen()
-  }
-}
-
-fn Player.wait_until(edit self, is_done: fn(App) -> Bool) {
-  for _ in 0..500 {
-    if is_done(@state) { return }
-    @wait(1)
-  }
-
-  panic("it never happened")
-}
-
-// A player whose first customer has just begun to reach.
-fn at_the_stall() -> Player {
-  var player = Player.new()
-  player.press("\r\r")
-  player
-}
+import ./wait_helpers { play_until, steps_until, wait, wait_until }
 
 test "the screen shows the customer, the cones and the keys" {
-  var player = at_the_stall()
+  var player = Player.new(turn_of(:granny))
   screen = player.screen()
   expect screen.contains("1/6 Granny Nermin  reacts in 800 ms") and screen.contains("Tip now ₺4")
   expect screen.contains("stack 18") and screen.contains("paddle 2") and screen.contains("Q quit")
 }
 
 // Runs the clock in steps that are much finer than a tick, and returns how long it took.
-fn Player.time_until(edit self, is_done: fn(App) -> Bool) -> Duration {
-  for steps in 0..200 {
-    if is_done(@state) { return 10ms * steps }
-    @session.advance(10ms)
-    _ = @screen()
-  }
-
-  panic("it never happened")
-}
-
-// Serves everyone who comes before this customer, without drawing any of it.
-fn at_the_stall_with(customer: Customer) -> Player {
-  var player = at_the_stall()
-  while player.state.day.visit.customer != customer {
-    player.state.obey(:proceed)
-    player.state.tick()
-  }
-
-  player.state.obey(:proceed)
-  player
+fn time_until(edit player: Player, is_done: fn(Visit) -> Bool) -> Duration {
+  10ms * steps_until(
+    edit player,
+    now => is_done(now.state.day.visit),
+    (edit now) => now.run_clock(10ms),
+    limit: 200,
+  )
 }
 
 test "by the clock, a customer takes as long to react as the screen says" {
@@ -93,20 +35,20 @@ test "by the clock, a customer takes as long to react as the screen says" {
     (Customer.critic, 400ms),
     (Customer.keeper, 320ms),
   )
-  var player = at_the_stall_with(customer)
+  var player = Player.new(turn_of(customer))
   expect player.screen().contains("{customer.title}  reacts in {delay.ms()} ms")
   start = player.state.day.visit.paddle.tip
   player.press("w")
-  _ = player.time_until(now => now.day.visit.paddle.tip != start)
+  _ = time_until(edit player, now => now.paddle.tip != start)
   moved = player.state.day.visit.paddle.tip
-  expect player.time_until(now => now.day.visit.reach.hand.target?.tip == moved) == delay
+  expect time_until(edit player, now => now.reach.hand.target?.tip == moved) == delay
 }
 
 test "keys don't hurry the clock" {
-  var player = at_the_stall()
+  var player = Player.new(turn_of(:granny))
   for _ in 0..25 {
     player.press("wsx")
-    player.wait(1)
+    wait(edit player, 1)
   }
 
   expect player.state.day.visit.mood.patience == Customer.granny.patience - 25
@@ -124,53 +66,51 @@ test "each dodge key earns its trick" {
     ("D", "Nose tickler"),
     ("f", "Somersault"),
   )
-  var player = at_the_stall()
-  player.wait_until(now => now.day.visit.reach.hand.pose is :lunging(_))
+  var player = Player.new(turn_of(:granny))
+  wait_until(edit player, now => now.state.day.visit.reach.hand.pose is :lunging(_))
   player.press(keys)
-  player.wait(10)
+  wait(edit player, 10)
   expect player.screen().contains("✓{title}")
 }
 
 test "C, N, Space and Enter fetch, wrap, twist and serve" {
-  var player = at_the_stall()
+  var player = Player.new(turn_of(:granny))
   expect player.screen().contains("♥Just a napkin")
   player.press("cn")
-  player.wait_until(now => now.day.visit.is_held())
+  wait_until(edit player, now => now.state.day.visit.is_held())
   player.press(" ")
-  player.wait(1)
+  wait(edit player, 1)
   expect player.screen().contains("✓Just a napkin") and player.screen().contains("paddle 3")
   player.press("\r")
-  player.wait_until(now => now.day.phase is :farewell(_))
+  wait_until(edit player, now => now.state.day.phase is :farewell(_))
   expect player.screen().contains("Tip jar ₺13") and player.screen().contains("hands 3")
 }
 
 test "the game waits while the window is too small" {
-  var player = at_the_stall()
-  player.session.resize(each((79, 24), (80, 23)))
+  var player = Player.new(turn_of(:granny))
+  player.resize(each((79, 24), (80, 23)))
   expect player.screen().contains("at least 80 by 24")
   before = player.state.day.visit
-  player.wait(50)
+  wait(edit player, 50)
   expect player.state.day.visit == before
-  player.session.resize((120, 40))
-  player.wait(5)
+  player.resize((120, 40))
+  wait(edit player, 5)
   expect player.state.day.visit != before and player.screen().contains("Granny")
 }
 
 test "the game's keys do nothing while the window is too small" {
-  var player = at_the_stall()
-  player.session.resize((79, 24))
-  _ = player.screen()
+  var player = Player.new(turn_of(:granny))
+  player.resize((79, 24))
   before = player.state.day.visit
   player.press(each("w", "f", " ", "c", "n", "p", "\r"))
   expect player.state.day.visit == before and player.state.screen is :playing
-  player.session.resize((80, 24))
-  _ = player.screen()
+  player.resize((80, 24))
   player.press("f")
   expect player.state.day.visit.paddle.is_flipped
 }
 
 test "the title card comes first, and Enter opens the stall" {
-  var player = Player.new()
+  var player = Player.new(App.new(1))
   player.press("pwf c\t")
   expect player.screen().contains("ALMOST YOUR ICE CREAM")
   expect player.screen().contains("The next in line watches")
@@ -179,12 +119,12 @@ test "the title card comes first, and Enter opens the stall" {
 }
 
 test "a pause lists the tricks, and nothing moves during it" {
-  var player = at_the_stall()
-  player.wait(10)
+  var player = Player.new(turn_of(:granny))
+  wait(edit player, 10)
   player.press(each("p", "?"))
   before = player.state.day.visit
   player.press("wf c")
-  player.wait(20)
+  wait(edit player, 20)
   screen = player.screen()
   expect Trick.all.all(trick => screen.contains(trick.recipe))
   player.press(each("p", "\r"))
@@ -192,40 +132,22 @@ test "a pause lists the tricks, and nothing moves during it" {
 }
 
 test "the day ends with its takings, and another can begin" {
-  var player = at_the_stall()
-  while player.state.day.phase is not :closed(_) {
-    player.state.obey(:proceed)
-    player.state.tick()
-  }
-
+  var player = Player.new(turn_of(:granny))
+  sell_until(edit player.state, _ => [:proceed], now => now.day.phase is :closed(_))
   screen = player.screen()
   expect screen.contains("Kemal the banker    served        0 tricks   ₺12")
   expect screen.contains("CLOSING TIME") and screen.contains("₺47")
-  player.wait(50)
+  wait(edit player, 50)
   player.press("\r")
   expect player.screen().contains("Tip jar ₺0") and player.screen().contains("stack 18")
 }
 
-// Plays without drawing, and begins with each customer at once.
-fn Player.skip_until(edit self, commands: fn(Visit) -> List<Command>, is_done: fn(App) -> Bool) {
-  for _ in 0..20_000 {
-    if is_done(@state) { return }
-    if @state.day.phase is :greeting(_) { @state.obey(:proceed) }
-    for command in commands(@state.day.visit) { @state.obey(command) }
-    @state.tick()
-  }
-
-  panic("it never happened")
-}
-
-fn meter(filled: Int) -> Text { "█".repeat(filled) + "░".repeat(20 - filled) }
-
 test "the counts and the meters follow the play" {
-  var player = at_the_stall_with(:banker)
+  var player = Player.new(turn_of(:banker))
   player.press(" ")
-  player.skip_until(_ => [], now => now.day.visit.is_held())
+  wait_until(edit player.state, now => now.day.visit.is_held())
   player.press(" ")
-  player.wait(1)
+  wait(edit player, 1)
   screen = player.screen()
   for count in ["stack 12", "paddle 0", "hands 7", "ground 1"] {
     expect screen.contains("█{count}█")
@@ -233,17 +155,18 @@ test "the counts and the meters follow the play" {
 
   expect player.state.day.visit.mood.delight == 28
   expect screen.contains("Delight {meter(6)}") and screen.contains("Tip now ₺28")
-  player.skip_until(_ => [], now => now.day.visit.mood.patience == 65)
+  wait_until(edit player.state, now => now.day.visit.mood.patience == 65)
   later = player.screen()
   expect later.contains("Patience {meter(4)}")
   expect later.contains("█hands 6█") and later.contains("█ground 2█")
 }
 
 test "the takings say how each visit ended, who missed out, and the best day before" {
-  var player = at_the_stall()
-  player.skip_until(_ => [:proceed], now => now.day.is_over())
+  var player = Player.new(turn_of(:granny))
+  sell_until(edit player.state, _ => [:proceed], now => now.day.is_over())
   player.press("\r")
-  player.skip_until(
+  sell_until(
+    edit player.state,
     visit => match visit.customer {
       :critic => [:proceed]
       :child => []
@@ -263,22 +186,23 @@ test "the takings say how each visit ended, who missed out, and the best day bef
   expect screen.contains("Tips                best before: ₺47          ₺9")
 }
 
-// A player whose last customer has begun to leave. The stall closes early if they waste the cones.
-fn at_last_farewell(closes_early: Bool) -> Player {
-  var player = at_the_stall()
-  player.skip_until(
+// The last customer has begun to leave. The stall closes early if the seller wasted the cones.
+fn last_farewell(closes_early: Bool) -> App {
+  var game = turn_of(:granny)
+  sell_until(
+    edit game,
     _ => if closes_early { [:move(:fetch_cone), :move(:twist)] } else { [:proceed] },
     now => now.day.receipts.size == Customer.all.size or now.day.visit.ending == :out_of_cones,
   )
 
-  expect (player.state.day.receipts.size < Customer.all.size) == closes_early
-  player
+  expect (game.day.receipts.size < Customer.all.size) == closes_early
+  game
 }
 
-fn at_the_takings(closes_early: Bool) -> Player {
-  var player = at_last_farewell(closes_early)
-  player.skip_until(_ => [], now => now.day.phase is :closed(_))
-  player
+fn closing_time(closes_early: Bool) -> App {
+  var game = last_farewell(closes_early)
+  wait_until(edit game, now => now.day.phase is :closed(_))
+  game
 }
 
 // Presses the keys before each tick, and expects the takings to get their prompt after the last.
@@ -288,36 +212,36 @@ fn Player.expect_prompt_after(edit self, ticks: Int, keys: Str) {
     screen = @screen()
     expect screen.contains("CLOSING TIME") and screen.contains("╰{"─".repeat(52)}╯")
     expect not screen.contains("another day")
-    @wait(1)
+    wait(edit self, 1)
   }
 
   expect @screen().contains("Enter for another day")
 }
 
 test "the takings stay up for two seconds, and no Enter before then is remembered" {
-  var player = at_last_farewell(closes_early: each(false, true))
-  while not player.screen().contains("CLOSING TIME") {
-    player.press("\r")
-    player.wait(1)
-  }
-
+  var player = Player.new(last_farewell(closes_early: each(false, true)))
+  play_until(
+    edit player,
+    now => now.screen().contains("CLOSING TIME"),
+    (edit now) => now.press("\r"),
+  )
   player.expect_prompt_after(50, keys: "\r")
-  for _ in 0..5000 { player.state.tick() }
+  wait(edit player.state, 5000)
   expect player.screen().contains("Enter for another day")
 }
 
 test "Enter starts another day as soon as the prompt shows" {
-  var player = at_the_takings(closes_early: each(false, true))
+  var player = Player.new(closing_time(closes_early: each(false, true)))
   player.expect_prompt_after(50, keys: "wf cn\r")
   player.press("\r")
   expect player.screen().contains("1/6 Madame") and player.screen().contains("Surprise me.")
 }
 
 test "a pause doesn't count toward the takings' two seconds, and Enter only ends it" {
-  var player = at_the_takings(closes_early: each(false, true))
-  player.wait(25)
+  var player = Player.new(closing_time(closes_early: each(false, true)))
+  wait(edit player, 25)
   player.press("p")
-  player.wait(250)
+  wait(edit player, 250)
   expect player.screen().contains("PAUSED")
   player.press("\r")
   player.expect_prompt_after(25, keys: "")
@@ -326,44 +250,45 @@ test "a pause doesn't count toward the takings' two seconds, and Enter only ends
 }
 
 test "time in a window that's too small doesn't count toward the takings' two seconds" {
-  var player = at_the_takings(closes_early: each(false, true))
-  player.wait(25)
-  player.session.resize((79, 24))
+  var player = Player.new(closing_time(closes_early: each(false, true)))
+  wait(edit player, 25)
+  player.resize((79, 24))
   expect player.screen().contains("at least 80 by 24")
-  player.wait(250)
-  player.session.resize((80, 24))
+  wait(edit player, 250)
+  player.resize((80, 24))
   player.expect_prompt_after(25, keys: "\r")
 }
 
 test "Q quits as soon as the takings are up" {
-  var player = at_the_takings(closes_early: each(false, true))
+  var player = Player.new(closing_time(closes_early: each(false, true)))
   player.press("q")
   expect player.session.has_quit()
 }
 
 test "a whole day of random keys can be played and drawn" (seed: u32) {
   set_time_limit(120s)
-  var player = at_the_stall(), rng = random.new(seed)
+  var player = Player.new(turn_of(:granny)), rng = random.new(seed)
   keys = ["w", "s", "a", "d", "d", "f", " ", " ", "c", "n", "p", "\r", "\t"]
   while player.state.day.phase is not :closed(_) {
     player.press(keys[rng.below(keys.size)])
-    for _ in 0..rng.below(40) { player.state.tick() }
+    wait(edit player.state, rng.below(40))
   }
 
   expect player.screen().contains("Q quit")
 }
 
 test "Q quits at any size" {
-  var player = Player.new(each((80, 24), (1, 1), (0, 0)))
+  var player = Player.new(App.new(1), size: each((80, 24), (1, 1), (0, 0)))
   player.press(each("q", "Q"))
   expect player.session.has_quit()
 }
 
 test "anyone can be first on a later day, and they've watched nothing" {
-  var player = at_the_stall(), firsts = Set<Int>()
+  var player = Player.new(turn_of(:granny)), firsts = Set<Int>()
   for _ in 0..40 {
     // Each day is full of Somersaults, for the next to forget.
-    player.skip_until(
+    sell_until(
+      edit player.state,
       visit => if not visit.mood.tricks.is_empty() {
         [:proceed]
       } else if visit.reach.hand.pose is :lunging(5) {
@@ -389,7 +314,7 @@ test "anyone can be first on a later day, and they've watched nothing" {
 }
 
 test "Tab swaps who's at the stall, until someone insists and says why" {
-  var player = Player.of(after_tickling_granny())
+  var player = Player.new(after_tickling_granny())
   todd = player.screen()
   expect todd.starts_with("2/6 Todd the tourist  reacts in 680 ms") and todd.contains("Tip now ₺8")
   player.press("\t")
@@ -408,19 +333,19 @@ test "Tab swaps who's at the stall, until someone insists and says why" {
 }
 
 test "Tab does nothing while the window is too small" {
-  var player = Player.of(first_day())
-  player.session.resize((79, 24))
-  _ = player.screen()
+  var player = Player.new(first_day())
+  player.resize((79, 24))
   player.press("\t")
   expect player.state.day == first_day().day
 }
 
 test "the takings list the turns in order, and then those who were left in line" {
-  var player = Player.of(first_day())
+  var player = Player.new(first_day())
   player.press("\t")
   expect player.screen().starts_with("1/6 Todd the tourist")
   player.press("\raa")
-  player.skip_until(
+  sell_until(
+    edit player.state,
     visit => [:move(if visit.cones.on_paddle > 1 { :twist } else { :fetch_cone })],
     now => now.day.visit.cones.in_stack == 0,
   )
@@ -435,23 +360,22 @@ test "the takings list the turns in order, and then those who were left in line"
 }
 
 test "greetings, pauses and a window that's too small cost the line no patience" {
-  var player = Player.of(first_day())
-  player.wait(50)
+  var player = Player.new(first_day())
+  wait(edit player, 50)
   expect perform(edit player.state, :nose_tickler) == 20
   player.press("p")
-  player.wait(50)
+  wait(edit player, 50)
   player.press("p")
-  player.session.resize((79, 24))
-  _ = player.screen()
-  player.wait(50)
-  player.session.resize((80, 24))
+  player.resize((79, 24))
+  wait(edit player, 50)
+  player.resize((80, 24))
   expect serve_with(edit player.state, patience: 750 - 259) == 8
-  player.wait(50)
+  wait(edit player, 50)
   expect player.state.day.visit.mood.patience == 525
 }
 
 test "a watched trick is marked until it's ticked off, and its banner says why it's worth less" {
-  var player = Player.of(after_tickling_granny())
+  var player = Player.new(after_tickling_granny())
   expect player.screen().contains("~Nose tickler") and player.screen().count("~") == 1
   _ = perform(edit player.state, :nose_tickler)
   screen = player.screen()
@@ -464,7 +388,7 @@ test "a watched trick is marked until it's ticked off, and its banner says why i
 }
 
 test "the pause card explains ~, and gives each trick's worth to this customer" {
-  var player = Player.of(after_tickling_granny())
+  var player = Player.new(after_tickling_granny())
   if each(false, true) { _ = perform(edit player.state, :sky_high) }
   player.press("p")
   screen = player.screen()
@@ -473,7 +397,7 @@ test "the pause card explains ~, and gives each trick's worth to this customer" 
 }
 
 test "a favorite that was watched keeps its heart" {
-  var player = Player.of(first_day(todds_favorite: :nose_tickler))
+  var player = Player.new(first_day(todds_favorite: :nose_tickler))
   for _ in 0..2 { _ = perform(edit player.state, :nose_tickler) }
   _ = serve(edit player.state)
   expect player.screen().lines()[20].contains("♥Nose tickler") and not player.screen().contains("~")
@@ -485,7 +409,7 @@ test "a favorite that was watched keeps its heart" {
 }
 
 test "before each turn, the screen shows the line in order, with purses and favorites" {
-  var player = Player.of(first_day(todds_favorite: :nose_tickler))
+  var player = Player.new(first_day(todds_favorite: :nose_tickler))
   for i, entry in [
     "1 Granny Nermin       ₺40 ♥Ding dong",
     "2 Todd the tourist    ₺60 ♥Nose tickler",
@@ -506,7 +430,7 @@ test "before each turn, the screen shows the line in order, with purses and favo
 }
 
 test "Tab is mentioned just when it works" {
-  var player = Player.of(first_day())
+  var player = Player.new(first_day())
   swapped_turn = each(0..5)
   for turn in 0..6 {
     if turn == swapped_turn { player.press("\t") }
@@ -515,7 +439,7 @@ test "Tab is mentioned just when it works" {
     expect not player.screen().contains("Tab")
     player.press("p\r\r")
     expect not player.screen().contains("Tab")
-    player.skip_until(_ => [], now => now.day.phase is :farewell(_))
+    wait_until(edit player.state, now => now.day.phase is :farewell(_))
     expect not player.screen().contains("Tab")
     _ = see_off(edit player.state)
   }
@@ -524,7 +448,7 @@ test "Tab is mentioned just when it works" {
 }
 
 test "during a turn, the screen shows who's next, with their purse and favorite" {
-  var player = Player.of(first_day(todds_favorite: :nose_tickler))
+  var player = Player.new(first_day(todds_favorite: :nose_tickler))
   player.press("\r")
   screen = player.screen()
   expect screen.lines()[2].starts_with("Todd the tourist") and not screen.contains("Elif")
@@ -534,37 +458,13 @@ test "during a turn, the screen shows who's next, with their purse and favorite"
   _ = serve(edit player.state)
   player.press("\t\r")
   expect player.screen().lines()[2].starts_with("Todd the tourist")
-  var last = at_the_stall_with(:keeper)
+  last = Player.new(turn_of(:keeper))
   expect not last.screen().contains("up next")
 }
 
-// A player who has just begun the first turn, and pressed these keys.
-fn teasing(take state: App, keys: Str = "") -> Player {
-  var player = Player.of(state)
-  player.press("\r{keys}")
-  player
-}
-
-// Presses the keys `lead` ticks before the hand next closes, and returns the screen once it has.
-fn Player.dodge(edit self, keys: Str, lead: Size) -> Text {
-  wait_until(edit @state, now => now.day.visit.reach.hand.pose == :lunging(lead))
-  @press(keys)
-  @wait(lead)
-  @screen()
-}
-
-fn Player.twist_free(edit self) -> Text {
-  wait_until(edit @state, now => now.day.visit.is_held())
-  @press(" ")
-  @wait(1)
-  @screen()
-}
-
-fn Player.delight(self) -> Int { @state.day.visit.mood.delight }
-
 test "a dodge on either of the last two ticks pays six more, and the screen says why" {
   (lead, points, tip) = each((1, 16, 10), (2, 16, 10), (3, 10, 8))
-  var player = teasing(first_day())
+  var player = Player.new(first_day(), "\r")
   screen = player.dodge("d", lead)
   expect screen.contains("Nose tickler! +{points}") and screen.contains("✓Nose tickler")
   expect screen.contains("Close shave!") == (lead < 3) and player.delight() == 10 + points
@@ -577,13 +477,13 @@ test "a close shave is named for how far the cone had got" {
     ("wa", "a", 1, "Reel in! +14"),
     ("wa", "a", 3, "Ding dong! +28"),
   )
-  var player = teasing(first_day(), start)
+  var player = Player.new(first_day(), "\r{start}")
   screen = player.dodge(keys, lead)
   expect screen.contains(banner) and screen.contains("Close shave!") == (lead == 1)
 }
 
 test "a close shave's six points aren't doubled for a favorite, or halved for a watched trick" {
-  var player = teasing(first_day(grannys_favorite: :sky_high))
+  var player = Player.new(first_day(grannys_favorite: :sky_high), "\r")
   expect player.dodge("w", lead: 1).contains("Sky high! +22 ♥") and player.delight() == 32
   expect serve(edit player.state) == 12
   expect player.delight() == 16 and player.screen().contains("~Sky high")
@@ -596,10 +496,10 @@ test "a close shave's six points aren't doubled for a favorite, or halved for a 
 }
 
 test "a catch is no close shave, however late the swing or the twist" {
-  var swung = teasing(first_day()), twisted = teasing(first_day())
+  var swung = Player.new(first_day(), "\r"), twisted = Player.new(first_day(), "\r")
   _ = swung.dodge("", lead: 1)
   swung.press("d")
-  swung.wait(1)
+  wait(edit swung, 1)
   expect swung.state.day.visit.is_held()
   for screen in [swung.twist_free(), twisted.dodge(" ", lead: 1)] {
     expect screen.contains("Empty cone! +12") and not screen.contains("Close shave!")
@@ -607,7 +507,7 @@ test "a catch is no close shave, however late the swing or the twist" {
 }
 
 test "an offer at the last tick is no close shave" {
-  var player = teasing(first_day())
+  var player = Player.new(first_day(), "\r")
   screen = player.dodge("\r", lead: 1)
   expect not player.state.day.visit.is_held() and player.state.day.phase is :teasing
   expect not screen.lines()[2].contains("!") and not screen.contains("Close shave!")
@@ -615,12 +515,12 @@ test "an offer at the last tick is no close shave" {
 }
 
 test "a close shave's banner gives just the points that there was room for" {
-  var player = teasing(first_day(), "wa")
+  var player = Player.new(first_day(), "\rwa")
   expect player.dodge("a", lead: 5).contains("Ding dong! +28")
   player.press("ddsf")
   expect player.twist_free().contains("Dunce cap! +16")
   player.press("d")
-  player.wait(1)
+  wait(edit player, 1)
   expect player.screen().contains("Take-back! +16") and not player.screen().contains("Close shave!")
   expect player.dodge("d", lead: 5).contains("Nose tickler! +10")
   expect player.dodge("f", lead: 5).contains("Somersault! +10") and player.delight() == 90
@@ -628,14 +528,14 @@ test "a close shave's banner gives just the points that there was room for" {
 }
 
 test "a repeat can be a close shave, and still costs a point" {
-  var player = teasing(first_day())
+  var player = Player.new(first_day(), "\r")
   _ = player.dodge("f", lead: 5)
   expect player.dodge("f", lead: 1).contains("Close shave!  Somersault again -1")
   expect player.delight() == 19
 }
 
 test "Close shave! stays up for just as long as its banner, and hides no words" {
-  var player = teasing(first_day(), "\r")
+  var player = Player.new(first_day(), "\r\r")
   _ = player.dodge("w", lead: 1)
   _ = serve(edit player.state)
   player.press("\r\r")
@@ -646,14 +546,14 @@ test "Close shave! stays up for just as long as its banner, and hides no words" 
     rows = player.screen().lines().map(row => "{row}")
     expect rows[2].starts_with("Little Elif       ") and rows[4].contains("But you promised!")
     expect rows[2].contains(" Close shave!  False promise! +13 (seen from the line)")
-    player.wait(1)
+    wait(edit player, 1)
   }
 
   expect not player.screen().contains("Close shave!") and not player.screen().contains("promise!")
 }
 
 test "the pause card explains close shaves, and its worths leave the six out" {
-  var player = teasing(first_day())
+  var player = Player.new(first_day(), "\r")
   _ = player.dodge("d", lead: 1)
   player.press("p")
   screen = player.screen()
@@ -662,28 +562,9 @@ test "the pause card explains close shaves, and its worths leave the six out" {
   expect screen.contains("Points are for this customer") and not screen.contains("Close shave!")
 }
 
-fn Player.wait_for(edit self, text: Str) {
-  for _ in 0..500 {
-    if @screen().contains(text) { return }
-    @wait(1)
-  }
-
-  panic("it never showed {text}")
-}
-
-fn Player.let_paddle_stop(edit self) {
-  @wait_until(now => now.day.visit.paddle.tip == now.day.visit.paddle.station())
-}
-
-// Waits until the hand has let go of the empty cone, one way or the other, and returns the screen.
-fn Player.let_cone_go(edit self) -> Text {
-  @wait_until(now => now.day.visit.cones.in_hand == 0)
-  @screen()
-}
-
 test "a Dunce cap is taken back by a paddle that has been flipped upright, bare or not" {
   (keys, on_paddle, on_ground) = each((" f", 1, 1), ("f", 2, 0))
-  var player = teasing(first_day(), keys)
+  var player = Player.new(first_day(), "\r{keys}")
   expect player.twist_free().contains("Dunce cap! +16")
   player.let_paddle_stop()
   player.press("fd")
@@ -695,7 +576,7 @@ test "a Dunce cap is taken back by a paddle that has been flipped upright, bare 
 
 test "a cone is taken back at its mouth, and not from below its point" {
   (keys, delight, on_ground) = each(("fssd", 26, 2), ("fd", 42, 1))
-  var player = teasing(first_day(), " w")
+  var player = Player.new(first_day(), "\r w")
   expect player.twist_free().contains("Scoop thief! +16")
   player.let_paddle_stop()
   player.press(keys)
@@ -705,7 +586,7 @@ test "a cone is taken back at its mouth, and not from below its point" {
 }
 
 test "an offer picks up a Dunce cap, for no points" {
-  var player = teasing(first_day(), "df")
+  var player = Player.new(first_day(), "\rdf")
   expect player.twist_free().contains("Dunce cap! +16")
   player.let_paddle_stop()
   player.press("\r")
@@ -718,61 +599,66 @@ test "an offer picks up a Dunce cap, for no points" {
 
 test "nudging an offer forward leaves it standing, whenever and however often" {
   (first, last) = each((0, 0), (12, 12), (13, 13), (0, 500))
-  var player = teasing(first_day(), "\r"), ticks = 0
-  while player.state.day.phase is :teasing {
-    if first <= ticks <= last { player.press("\x1b[C") }
-    player.wait(1)
-    ticks += 1
-  }
+  var player = Player.new(first_day(), "\r\r"), ticks = 0
+  play_until(
+    edit player,
+    now => now.state.day.phase is not :teasing,
+    (edit now) => {
+      if first <= ticks <= last { now.press("\x1b[C") }
+      ticks += 1
+    },
+  )
 
   expect player.screen().contains("Served! Tip ₺4")
 }
 
 test "a swing back still withdraws an offer" {
-  var player = teasing(first_day(), "\r\x1b[D")
-  player.wait_for("Snatched! Half tip ₺2")
+  var player = Player.new(first_day(), "\r\r\x1b[D")
+  player.wait_to_see("Snatched! Half tip ₺2")
   expect see_off(edit player.state) == 2
 }
 
 test "an offer gets its cues, and a dodge at NOW! is a False promise" {
-  var player = teasing(first_day(grannys_favorite: :false_promise), "\r")
-  player.wait_for("ready")
-  player.wait_for("NOW!")
+  var player = Player.new(first_day(grannys_favorite: :false_promise), "\r\r")
+  player.wait_to_see("ready")
+  player.wait_to_see("NOW!")
   expect player.screen().contains("Hold still to serve, or dodge the lunge for a False promise.")
   player.press("w")
-  player.wait_for("False promise! +28")
+  player.wait_to_see("False promise! +28")
   player.press("\r")
   expect player.screen().contains("Hold still, and let them take it.")
 }
 
 test "an offer that's left standing gives both choices, and is served with no TWIST!" {
-  var player = teasing(first_day(grannys_favorite: :false_promise), "\r")
-  while player.state.day.phase is :teasing {
-    screen = player.screen()
-    expect screen.contains("Hold still to serve, or dodge") and not screen.contains("TWIST!")
-    player.wait(1)
-  }
+  var player = Player.new(first_day(grannys_favorite: :false_promise), "\r\r")
+  play_until(
+    edit player,
+    now => now.state.day.phase is not :teasing,
+    (edit now) => {
+      screen = now.screen()
+      expect screen.contains("Hold still to serve, or dodge") and not screen.contains("TWIST!")
+    },
+  )
 
   expect player.screen().contains("Served! Tip ₺4") and not player.screen().contains("TWIST!")
 }
 
-fn Player.advice(edit self) -> Text { @screen().lines()[22] }
-
 test "the advice passes over a Take-back while the paddle is full" {
-  var player = teasing(first_day())
+  var player = Player.new(first_day(), "\r")
   _ = player.twist_free()
   expect player.advice().starts_with("Take-back")
   player.press("cc")
-  player.wait_for("paddle 3")
+  player.wait_to_see("paddle 3")
   expect player.state.day.visit.cones.in_hand == 1
-  while player.state.day.visit.cones.in_hand == 1 {
-    expect player.advice().starts_with("♥ Ding dong")
-    player.wait(1)
-  }
+  play_until(
+    edit player,
+    now => now.state.day.visit.cones.in_hand == 0,
+    (edit now) => { expect now.advice().starts_with("♥ Ding dong") },
+  )
 }
 
 test "the advice passes over a favorite Empty cone once the day has just one cone" {
-  var player = teasing(first_day(grannys_favorite: :empty_cone), "aa")
+  var player = Player.new(first_day(grannys_favorite: :empty_cone), "\raa")
   for (in_stack, advice) in [(1, "♥ Empty cone"), (0, "Sky high")] {
     while player.state.day.visit.cones.on_ground.size < 19 - in_stack {
       before = player.state.day.visit.cones.on_paddle
@@ -789,7 +675,7 @@ test "the advice passes over a favorite Empty cone once the day has just one con
 }
 
 test "the advice passes over a Sky high from the top row" {
-  var player = teasing(first_day(), "aw")
+  var player = Player.new(first_day(), "\raw")
   expect player.dodge("a", lead: 10).contains("Ding dong! +28")
   player.press("d")
   expect player.advice().starts_with("Limbo")
@@ -798,8 +684,8 @@ test "the advice passes over a Sky high from the top row" {
 }
 
 test "a cone that's caught as it passes the middle row is drawn back along that row" {
-  var player = teasing(first_day())
-  player.wait_for("NOW!")
+  var player = Player.new(first_day(), "\r")
+  player.wait_to_see("NOW!")
   player.press("w")
   expect player.dodge("ss", lead: 2).contains("TWIST!")
   expect player.twist_free().contains("Empty cone! +12")
