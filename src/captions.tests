@@ -3,7 +3,7 @@ import ./customers { Customer }
 import ./mood { Mood }
 import ./paddle { Direction }
 import ./game_helpers { first_day, perform, serve }
-import ./visit_helpers { dodge, finish, visit_with }
+import ./visit_helpers { dodge, every_move, finish, pick_move, visit_with }
 import ./visit { Move }
 import ./wait_helpers { play_until, wait, wait_until, whole_turn }
 
@@ -111,6 +111,7 @@ test "the advice is to take back the day's last cone, even if that's a repeat" {
 
 test "the advice never names a key that can't help, as the cones run out" (seed: u32) {
   var day = down_to(each(0, 1)), rng = random.new(seed)
+  idle_moves = every_move.filter(move => move is not :swing(:back | :forward) | :twist | :offer)
   while day.phase is :teasing {
     (text, visit) = (advice(day), day.visit)
     if text.contains("C fetches") { expect visit.cones.in_stack > 0 }
@@ -123,7 +124,7 @@ test "the advice never names a key that can't help, as the cones run out" (seed:
     } else if visit.cones.in_hand > 0 and visit.paddle.is_recoiling and rng.below(15) == 0 {
       day.play(:swing(:forward))
     } else if rng.below(80) == 0 {
-      day.play([Move.flip, :fetch_cone, :fetch_napkin, :swing(:up), :swing(:down)][rng.below(5)])
+      day.play(pick_move(edit rng, idle_moves))
     }
 
     day.tick()
@@ -206,18 +207,6 @@ test "a close shave isn't marked once the visit's ending takes over the banner" 
   expect banner(visit) == Banner { text: "Stormed off! No tip", is_good: false }
 }
 
-const every_move: List<Move> = [
-  :swing(:up),
-  :swing(:down),
-  :swing(:back),
-  :swing(:forward),
-  :flip,
-  :twist,
-  :fetch_cone,
-  :fetch_napkin,
-  :offer,
-]
-
 // Plays out the day at random, and calls `look` after each move and each tick of teasing. The
 // player is busiest when a hand is about, and usually twists out of a catch.
 fn fumble_through(take day: Day, seed: u32, look: fn(Day)) {
@@ -232,7 +221,7 @@ fn fumble_through(take day: Day, seed: u32, look: fn(Day)) {
     if day.visit.is_held() and rng.below(2) == 0 {
       day.play(:twist)
     } else if rng.below(pace) == 0 {
-      day.play(every_move[rng.below(every_move.size)])
+      day.play(pick_move(edit rng, every_move))
     }
 
     if day.phase is :teasing { look(day) }

@@ -1,4 +1,5 @@
 import ./mood { Mood }
+import ./visit_helpers { every_move, pick_move }
 import ./wait_helpers { play_until, wait, wait_until, whole_day }
 
 // Plays a whole day, asking `player` for its moves before each tick.
@@ -162,7 +163,7 @@ fn expect_to_start_as(mood: Mood, waiter: Waiter) {
 test "with any swaps and any play, a day follows a plain model of the line" (seed: u32) {
   var rng = random.new(seed), day = Day.new(seed, is_shuffled: true), turns = List<Customer>()
   var queue = day.line.guests.map(it => Waiter { customer: it.customer, favorite: it.favorite })
-  moves = [Move.swing(:up), :swing(:down), :swing(:back), :swing(:forward), :flip, :twist, :offer]
+  moves = every_move.filter(move => move is not :fetch_cone | :fetch_napkin)
   while day.phase is :greeting(_) {
     due = queue[0].customer
     for _ in 0..rng.below(4) {
@@ -178,7 +179,7 @@ test "with any swaps and any play, a day follows a plain model of the line" (see
     day.begin_teasing()
     var ticks = 0
     while day.phase is :teasing {
-      if rng.below(30) == 0 { day.play(moves[rng.below(moves.size)]) }
+      if rng.below(30) == 0 { day.play(pick_move(edit rng, moves)) }
       day.swap()
       day.tick()
       ticks += 1

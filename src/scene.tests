@@ -2,7 +2,7 @@ import random
 import extra/tui { Frame }
 import ./cones { Cones, fits_in_picture }
 import ./hud
-import ./visit_helpers { dodge, finish, visit_with }
+import ./visit_helpers { dodge, every_move, finish, pick_move, visit_with }
 import ./visit { Move }
 import ./wait_helpers { wait, wait_until }
 
@@ -251,19 +251,11 @@ test "whoever is next is drawn in their own hair and shirt, and nobody watches t
 
 test "the next in line never hides the paddle, the customer or a dropped cone" (seed: u32) {
   var rng = random.new(seed), day = Day.new(seed, is_shuffled: true)
-  moves = [
-    Move.swing(:up),
-    :swing(:down),
-    :swing(:back),
-    :swing(:forward),
-    :flip,
-    :twist,
-    :fetch_cone,
-  ]
+  moves = every_move.filter(move => move is not :fetch_napkin | :offer)
   day.begin_teasing()
   day.play(:swing(:back))
   for _ in 0..6 {
-    day.play_and_wait([moves[rng.below(moves.size)], moves[rng.below(moves.size)]], rng.below(25))
+    day.play_and_wait([pick_move(edit rng, moves), pick_move(edit rng, moves)], rng.below(25))
 
     // Whatever they had hidden would show if it were all painted again, over them.
     painted = paint(day)

@@ -1,5 +1,5 @@
 import random
-import ./visit_helpers { dodge, finish, twist_free, visit_with }
+import ./visit_helpers { dodge, every_move, finish, pick_move, twist_free, visit_with }
 import ./wait_helpers { steps_until, wait, wait_until }
 
 test "every dodge works on every customer" {
@@ -493,24 +493,13 @@ test "a trick keeps a customer from storming off, but a miss during an offer doe
   expect tricked.mood.tricks == [:nose_tickler] and tricked.ending is none
 }
 
-const every_move: List<Move> = [
-  :swing(:up),
-  :swing(:down),
-  :swing(:back),
-  :swing(:forward),
-  :swing(:forward),
-  :flip,
-  :twist,
-  :twist,
-  :fetch_cone,
-  :fetch_napkin,
-  :offer,
-]
+// Twists and forward swings come twice as often, since it takes both to get a Take-back.
+const fumbled_moves: List<Move> = every_move + [:swing(:forward), :twist]
 
 // One tick of a player who presses a key at random about once in `pace` ticks, and often gets out
 // of a catch.
 fn fumble(edit visit: Visit, edit rng: random.Rng, pace: Int) {
-  if rng.below(pace) == 0 { visit.play(every_move[rng.below(every_move.size)]) }
+  if rng.below(pace) == 0 { visit.play(pick_move(edit rng, fumbled_moves)) }
   if visit.is_held() and rng.below(3) == 0 { visit.play(:twist) }
   visit.tick()
 }

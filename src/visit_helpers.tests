@@ -1,9 +1,35 @@
-// Helpers for tests that play out a visit.
+// Helpers for tests that play out a visit, or a part of one.
+import random
 import ./cones { Cones }
 import ./customers { Customer }
+import ./geometry { Point }
+import ./hand { Sight }
 import ./mood { Mood }
 import ./visit { Move, Visit }
 import ./wait_helpers { wait, wait_until, whole_turn }
+
+pub const every_move: List<Move> = [
+  :swing(:up),
+  :swing(:down),
+  :swing(:back),
+  :swing(:forward),
+  :flip,
+  :twist,
+  :fetch_cone,
+  :fetch_napkin,
+  :offer,
+]
+
+pub fn pick_move(edit rng: random.Rng, moves: [Move]) -> Move { moves[rng.below(moves.size)] }
+
+// An upright cone whose middle is here, which is where a hand has to close to catch it.
+pub fn grip_at(x: Int, y: Int) -> Sight {
+  grip = Point { x, y }
+  Sight { tip: grip.moved(0, -5), grip, has_cone: true, is_offered: false }
+}
+
+// An upright cone whose scoop is here, on the tip of the paddle.
+pub fn tip_at(x: Int, y: Int) -> Sight { grip_at(x, y + 5) }
 
 // The customer's favorite trick is the bell.
 pub fn visit_with(customer: Customer, nested: Int) -> Visit {
