@@ -4,6 +4,9 @@ import ./game_helpers {
 }
 import ./wait_helpers { play_until, wait, wait_until, whole_day }
 
+// A game that has just opened the stall for this day. Only this file can build one for a test.
+pub fn game_with(take day: Day) -> App { App { ..App.new(1), day, screen: :playing } }
+
 test "a new day keeps the best score" {
   var app = App.new(1)
   play_until(edit app, now => now.best is not none, (edit now) => now.obey(:proceed), whole_day)

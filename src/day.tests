@@ -2,6 +2,12 @@ import ./mood { Mood }
 import ./visit_helpers { every_move, pick_move }
 import ./wait_helpers { play_until, wait, wait_until, whole_day }
 
+// A new day with this line. Only this file can build one for a test.
+pub fn day_with(take line: Line) -> Day {
+  visit = welcome(line, Cones.new())
+  Day { line, visit }
+}
+
 // Plays a whole day, asking `player` for its moves before each tick.
 fn play_day(seed: Int, player: fn(Visit) -> List<Move>) -> Day {
   var day = Day.new(seed)

@@ -1,28 +1,22 @@
 // Helpers for tests that play out a day by the player's commands.
-import ./app { App, Command }
+import ./app { App, Command, game_with }
 import ./customers { Customer }
+import ./day { day_with }
+import ./line { line_with }
 import ./paddle { Direction }
 import ./tricks { Trick }
 import ./visit { Visit }
 import ./wait_helpers { play_until, wait, wait_until, whole_day, whole_turn }
 
-// These were found by trying each in turn.
-table seed_for(grannys_favorite: Trick, todds_favorite: Trick) -> Int {
-  :sky_high      | _             => 217_557
-  :false_promise | _             => 4_362_412
-  :empty_cone    | _             => 818_531
-  _              | :nose_tickler => 3_527_736
-  _              | _             => 516_621
-}
-
 // The first day, once the stall is open. Everyone's favorite is Ding dong, except perhaps Todd's or
-// Granny's.
-pub fn first_day(todds_favorite: Trick = :ding_dong, grannys_favorite: Trick = :ding_dong) -> App {
-  var game = App.new(seed_for(grannys_favorite, todds_favorite))
-  expect game.day.line.guests.map(guest => guest.favorite)
-    == [grannys_favorite, todds_favorite, :ding_dong, :ding_dong, :ding_dong, :ding_dong]
-  game.obey(:proceed)
-  game
+// Granny's. It's built and not drawn, so it doesn't depend on any seed.
+pub fn first_day(
+  todds_favorite: Trick = :ding_dong,
+  grannys_favorite: Trick = :ding_dong,
+  rhythm: u8 = 0,
+) -> App {
+  favorites = [grannys_favorite, todds_favorite, :ding_dong, :ding_dong, :ding_dong, :ding_dong]
+  game_with(day_with(line_with(favorites, rhythm)))
 }
 
 pub fn begin(edit game: App) {

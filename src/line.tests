@@ -1,3 +1,12 @@
+// The first day's line, with nothing drawn at random. Only this file can build one for a test.
+pub fn line_with(favorites: [Trick], rhythm: u8) -> Line {
+  Line {
+    guests: List.filled_by(Customer.all.size, place => {
+      Guest { customer: Customer.all[place], place, favorite: favorites[place], rhythm }
+    }),
+  }
+}
+
 const no_show = Show { tricks: [], ticks: 0, ending: :snatched, delight: 10 }
 
 test "all six line up in the given order, each with a favorite of their own" {
