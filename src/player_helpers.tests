@@ -74,16 +74,3 @@ pub fn Player.twist_free(edit self) -> Text {
   wait(edit self, 1)
   @screen()
 }
-
-pub fn Player.let_paddle_stop(edit self) {
-  wait_until(
-    edit self,
-    now => now.state.day.visit.paddle.tip == now.state.day.visit.paddle.station(),
-  )
-}
-
-// Waits until the hand has let go of the empty cone, one way or the other, and returns the screen.
-pub fn Player.let_cone_go(edit self) -> Text {
-  wait_until(edit self, now => now.state.day.visit.cones.in_hand == 0)
-  @screen()
-}
