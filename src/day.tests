@@ -87,7 +87,7 @@ test "a good show beats serving at once, and beats dragging it out" (seed: u8) {
   expect good.receipts[0].tip > 5 * at_once.receipts[0].tip
   expect good.tips() > 5 * play_day(seed, visit => showman(visit, 14)).tips()
 
-  // The others have watched the routine. Before there was a line, it earned about ₺235.
+  // The others have watched the routine, so it's worth less to them, and the day stays under ₺200.
   expect 2 * at_once.tips() < good.tips() < 200
 }
 

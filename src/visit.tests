@@ -2,6 +2,80 @@ import random
 import ./visit_helpers { dodge, every_move, finish, pick_move, twist_free, visit_with }
 import ./wait_helpers { steps_until, wait, wait_until }
 
+// ## Helpers
+
+// How long the hand takes to catch the cones, if no key is pressed.
+fn ticks_to_catch(start: Visit) -> Int {
+  var visit = copy start
+  steps_until(edit visit, now => now.is_held(), (edit now) => now.tick())
+}
+
+// Keeps Granny waiting, and then tempts her so that her hand closes when she has this much
+// patience.
+fn reaching_at(patience: Int) -> Visit {
+  var visit = visit_with(:granny, 2)
+  for _ in 0..2 { visit.play(:swing(:back)) }
+  wait(edit visit, 100)
+  var trial = copy visit
+  trial.play(:swing(:forward))
+  wait(edit visit, visit.mood.patience - patience - ticks_to_catch(trial))
+  visit.play(:swing(:forward))
+  visit
+}
+
+// Makes the move as soon as Granny's next lunge begins, which is when the screen says NOW!.
+fn at_now(edit visit: Visit, move: Move) {
+  wait_until(edit visit, now => now.reach.hand.pose is :lunging(10))
+  visit.play(move)
+}
+
+fn let_miss(edit visit: Visit) {
+  wait_until(edit visit, now => now.reach.hand.pose is :snapping)
+  expect not visit.is_held() and visit.ending is none
+}
+
+fn expect_served(edit visit: Visit, delight: Int, tip: Int, tricks: [Trick]) {
+  finish(edit visit)
+  expect visit.ending == :served and visit.mood.tricks == tricks
+  expect visit.mood.delight == delight and visit.tip() == tip
+}
+
+// Twists and forward swings come twice as often, since it takes both to get a Take-back.
+const fumbled_moves: List<Move> = every_move + [:swing(:forward), :twist]
+
+// One tick of a player who presses a key at random about once in `pace` ticks, and often gets out
+// of a catch.
+fn fumble(edit visit: Visit, edit rng: random.Rng, pace: Int) {
+  if rng.below(pace) == 0 { visit.play(pick_move(edit rng, fumbled_moves)) }
+  if visit.is_held() and rng.below(3) == 0 { visit.play(:twist) }
+  visit.tick()
+}
+
+// ## Plain models, which repeat the rules on purpose
+
+// The dodges that a move can amount to, if it's the only one that's made.
+fn dodges_by(move: Move) -> List<Trick> {
+  match move {
+    :swing(:up) => [:sky_high]
+    :swing(:down) => [:limbo]
+    :swing(:back) => [:reel_in, :ding_dong]
+    :swing(:forward) => [:nose_tickler]
+    :flip => [:somersault]
+    :twist | :offer => []
+    :fetch_cone | :fetch_napkin => [:sky_high, :limbo, :reel_in, :nose_tickler, :ding_dong]
+  }
+}
+
+// The delight that a trick leaves, in the words of NOTES.md.
+fn modeled_delight(mood: Mood, trick: Trick, is_close: Bool) -> Int {
+  repeats = mood.tricks.count(done => done == trick)
+  var delight = mood.delight + if repeats == 0 { mood.worth(trick) } else { -5 * repeats }
+  if delight < 0 { delight = 0 }
+  if is_close { delight += 6 }
+  while delight > 100 or (repeats > 0 and delight >= mood.delight and delight > 0) { delight -= 1 }
+  delight
+}
+
 test "every dodge works on every customer" {
   var visit = visit_with(each(Customer.all), 1)
   dodge(edit visit, [:swing(:down)])
@@ -14,12 +88,6 @@ test "every dodge works on every customer" {
   dodge(edit visit, [:swing(:up)])
   expect visit.mood.tricks
     == [:limbo, :nose_tickler, :somersault, :sky_high, :reel_in, :ding_dong, :false_promise]
-}
-
-// How long the hand takes to catch the cones, if no key is pressed.
-fn ticks_to_catch(start: Visit) -> Int {
-  var visit = copy start
-  steps_until(edit visit, now => now.is_held(), (edit now) => now.tick())
 }
 
 test "a dodge fools a customer only if it's within their reaction delay of the catch" {
@@ -79,19 +147,6 @@ test "a cone that's caught as it starts to turn is named for the way up that it 
   visit.play(:swing(:forward))
   wait(edit visit, 5)
   expect visit.mood.tricks.last() == :take_back
-}
-
-// The dodges that a move can amount to, if it's the only one that's made.
-fn dodges_by(move: Move) -> List<Trick> {
-  match move {
-    :swing(:up) => [:sky_high]
-    :swing(:down) => [:limbo]
-    :swing(:back) => [:reel_in, :ding_dong]
-    :swing(:forward) => [:nose_tickler]
-    :flip => [:somersault]
-    :twist | :offer => []
-    :fetch_cone | :fetch_napkin => [:sky_high, :limbo, :reel_in, :nose_tickler, :ding_dong]
-  }
 }
 
 test "wherever and whenever a move is made, a miss is only named for what that move does" {
@@ -378,23 +433,6 @@ test "the visit ends when the day's last cone is dropped" {
   expect visit.ending == :out_of_cones and visit.tip() == 0
 }
 
-// Makes the move as soon as Granny's next lunge begins, which is when the screen says NOW!.
-fn at_now(edit visit: Visit, move: Move) {
-  wait_until(edit visit, now => now.reach.hand.pose is :lunging(10))
-  visit.play(move)
-}
-
-fn let_miss(edit visit: Visit) {
-  wait_until(edit visit, now => now.reach.hand.pose is :snapping)
-  expect not visit.is_held() and visit.ending is none
-}
-
-fn expect_served(edit visit: Visit, delight: Int, tip: Int, tricks: [Trick]) {
-  finish(edit visit)
-  expect visit.ending == :served and visit.mood.tricks == tricks
-  expect visit.mood.delight == delight and visit.tip() == tip
-}
-
 test "a miss during an offer isn't paid for" {
   var visit = visit_with(:granny, 2)
   at_now(edit visit, :offer)
@@ -472,36 +510,12 @@ test "a dodge scores nothing if an offer is made before the hand closes" {
   expect_served(edit visit, delight: 10, tip: 4, tricks: [])
 }
 
-// Keeps Granny waiting, and then tempts her so that her hand closes when she has this much
-// patience.
-fn reaching_at(patience: Int) -> Visit {
-  var visit = visit_with(:granny, 2)
-  for _ in 0..2 { visit.play(:swing(:back)) }
-  wait(edit visit, 100)
-  var trial = copy visit
-  trial.play(:swing(:forward))
-  wait(edit visit, visit.mood.patience - patience - ticks_to_catch(trial))
-  visit.play(:swing(:forward))
-  visit
-}
-
 test "a trick keeps a customer from storming off, but a miss during an offer doesn't" {
   var visit = reaching_at(-75), tricked = copy visit
   dodge(edit visit, [:offer])
   expect visit.reach.hand.pose is :snapping and visit.ending == :stormed_off
   dodge(edit tricked, [:swing(:forward)])
   expect tricked.mood.tricks == [:nose_tickler] and tricked.ending is none
-}
-
-// Twists and forward swings come twice as often, since it takes both to get a Take-back.
-const fumbled_moves: List<Move> = every_move + [:swing(:forward), :twist]
-
-// One tick of a player who presses a key at random about once in `pace` ticks, and often gets out
-// of a catch.
-fn fumble(edit visit: Visit, edit rng: random.Rng, pace: Int) {
-  if rng.below(pace) == 0 { visit.play(pick_move(edit rng, fumbled_moves)) }
-  if visit.is_held() and rng.below(3) == 0 { visit.play(:twist) }
-  visit.tick()
 }
 
 test "whatever is pressed, the customer leaves and nothing is left behind" (seed: u32) {
@@ -576,16 +590,6 @@ test "close shaves with one trick still bore a customer into storming off" {
   }
 
   expect delights[..8] == [26, 25, 21, 12, 6, 5, 4, 3] and visit.ending == :stormed_off
-}
-
-// The delight that a trick leaves, in the words of NOTES.md.
-fn modeled_delight(mood: Mood, trick: Trick, is_close: Bool) -> Int {
-  repeats = mood.tricks.count(done => done == trick)
-  var delight = mood.delight + if repeats == 0 { mood.worth(trick) } else { -5 * repeats }
-  if delight < 0 { delight = 0 }
-  if is_close { delight += 6 }
-  while delight > 100 or (repeats > 0 and delight >= mood.delight and delight > 0) { delight -= 1 }
-  delight
 }
 
 test "whatever is pressed, close shaves and delight follow a plain model" (seed: u32) {
