@@ -76,10 +76,14 @@ fn patience_if_offered(game: App) -> Int {
   trial.day.visit.mood.patience
 }
 
-// Stays out of reach for just long enough that they're served with this much patience left.
-pub fn serve_with(edit game: App, patience: Int) -> Int {
+// Stays out of reach until an offer would have them served with this much patience left.
+pub fn hold_back(edit game: App, patience: Int) {
   draw_back(edit game)
   wait_until(edit game, now => patience_if_offered(now) == patience, whole_turn)
+}
+
+pub fn serve_with(edit game: App, patience: Int) -> Int {
+  hold_back(edit game, patience)
   serve(edit game)
 }
 

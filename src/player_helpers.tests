@@ -3,7 +3,7 @@
 // To wait as a player would, with the clock running and every tick drawn, wait on the Player. To
 // skip ahead without drawing, wait on its `state`.
 import extra/term_ui as ui
-import extra/tui { Frame }
+import extra/tui { Frame, Style }
 import ./app { App }
 import ./view
 import ./wait_helpers { Ticking, wait, wait_until }
@@ -43,9 +43,17 @@ pub fn Player.run_clock(edit self, time: Duration) {
   _ = @render()
 }
 
-pub fn Player.screen(self) -> Text {
+pub fn Player.frame(self) -> Frame {
   var onlooker = copy self
-  onlooker.render().text()
+  onlooker.render()
+}
+
+pub fn Player.screen(self) -> Text { @frame().text() }
+
+// The style of the first place on this row that shows the text.
+pub fn Player.style_of(self, row: Int, text: Str) -> Style {
+  run = @frame().runs()[row].first_where(run => run.text.contains(text))
+  run?.style else panic("row {row} doesn't show {text}")
 }
 
 pub fn Player.advice(self) -> Text { @screen().lines()[22] }
@@ -73,4 +81,21 @@ pub fn Player.twist_free(edit self) -> Text {
   @press(" ")
   wait(edit self, 1)
   @screen()
+}
+
+// Twists spare cones off, and fetches more, until the paddle has one and the stack has this many.
+// The paddle has to be out of reach.
+pub fn Player.waste_cones(edit self, down_to: Int) {
+  while @state.day.visit.cones.on_ground.size < 19 - down_to {
+    before = @state.day.visit.cones.on_paddle
+    @press(if before > 1 { " " } else { "c" })
+    wait_until(edit @state, now => now.day.visit.cones.on_paddle != before)
+  }
+}
+
+// Dodges with each key in turn. The first few are close shaves.
+pub fn Player.dodge_each(edit self, keys: Str, close_shaves: Int) {
+  for i, key in keys.char_list() {
+    _ = @dodge("{key}", lead: if i < close_shaves { 1 } else { 5 })
+  }
 }
