@@ -8,6 +8,19 @@ pub fn day_with(take line: Line) -> Day {
   Day { line, visit }
 }
 
+// A day that has closed with this much in tips, which fill each purse in turn.
+pub fn closed_day_with(tips: Int) -> Day {
+  day = play_day(1, _ => [:offer])
+  var left = tips
+  receipts = day.receipts.map(receipt => {
+    tip = min(left, receipt.customer.purse)
+    left -= tip
+    Receipt { ..receipt, tip }
+  })
+
+  Day { ..day, receipts }
+}
+
 // Plays a whole day, asking `player` for its moves before each tick.
 fn play_day(seed: Int, player: fn(Visit) -> List<Move>) -> Day {
   var day = Day.new(seed)

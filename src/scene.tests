@@ -1,7 +1,9 @@
 import random
 import extra/tui { Frame }
 import ./cones { Cones, fits_in_picture }
+import ./game_helpers { first_day }
 import ./hud
+import ./player_helpers { Player }
 import ./visit_helpers { dodge, every_move, finish, pick_move, visit_with }
 import ./visit { Move }
 import ./wait_helpers { wait, wait_until }
@@ -64,6 +66,32 @@ test "the ghost stays where the cone was until the customer has seen it move" {
   expect has_ink(paint(day), was_at, ghostly[1])
   wait(edit day, 3)
   expect not has_ink(paint(day), was_at, ghostly[1])
+}
+
+// The columns that the bell's lip is drawn in.
+fn bell_columns(day: Day) -> List<Int> {
+  painted = paint(day)
+  List.filled_by(11, i => 22 + i).filter(x => has_ink(painted, Point { x, y: 6 }, ink_of('Y')))
+}
+
+test "the bell swings for as long as a Ding dong's banner is up, and not for a Sky high" {
+  (start, key, title, sway) = each(("aw", "a", "Ding dong!", 1), ("", "w", "Sky high!", 0))
+  var player = Player.new(first_day(), "\r{start}")
+  at_rest = [25, 26, 27, 28, 29]
+  expect bell_columns(player.state.day) == at_rest
+  _ = player.dodge(key, lead: 10)
+  for _ in 0..6 {
+    for right in [-sway, -sway, -sway, sway, sway, sway] {
+      expect player.screen().contains(title)
+      expect bell_columns(player.state.day) == at_rest.map(x => x + right)
+      wait(edit player, 1)
+    }
+  }
+
+  for _ in 0..6 {
+    expect not player.screen().contains(title) and bell_columns(player.state.day) == at_rest
+    wait(edit player, 1)
+  }
 }
 
 test "at every station, either way up, a cone is picked up at the rim that's drawn" {

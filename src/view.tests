@@ -1,7 +1,8 @@
 // The screen, the keys, the clock and the window. Each other subject has a view_*.tests of its own.
 import random
+import extra/tui { Style }
 import ./customers { Customer }
-import ./game_helpers { turn_of }
+import ./game_helpers { first_day, turn_of }
 import ./player_helpers { Player, meter }
 import ./tricks { Trick }
 import ./visit { Visit }
@@ -52,6 +53,21 @@ test "the counts and the meters follow the play" {
   later = player.screen()
   expect later.contains("Patience {meter(4)}")
   expect later.contains("█hands 6█") and later.contains("█ground 2█")
+}
+
+test "the stack's count is reversed once it's too few for the line, and no cone means no tip" {
+  var player = Player.new(first_day(), "\raa")
+  usual = player.style_of(16, "paddle")
+  for in_stack in reverse 0..=5 {
+    player.waste_cones(down_to: in_stack)
+    expect player.style_of(16, "stack {in_stack}") == Style { ..usual, reverse: in_stack < 5 }
+  }
+
+  expect not usual.reverse and player.screen().contains("paddle 1")
+  player.press("dd")
+  expect player.twist_free().contains("Scoop thief!")
+  player.wait_to_see("Out of cones! No tip")
+  expect player.screen().contains("No cones? Really?") and player.screen().contains("ground 20")
 }
 
 test "a pause lists the tricks, and nothing moves during it" {
@@ -150,6 +166,13 @@ test "keys don't hurry the clock" {
 }
 
 // ## The window
+
+test "in a larger window, the game is drawn at its usual size, in the middle" {
+  game = turn_of(:granny)
+  var centered = Frame.new((120, 40))
+  centered.put_frame(20, 8, Player.new(game).frame())
+  expect Player.new(game, size: (120, 40)).frame().runs() == centered.runs()
+}
 
 test "the game waits while the window is too small" {
   var player = Player.new(turn_of(:granny))

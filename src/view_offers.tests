@@ -24,6 +24,17 @@ test "a swing back still withdraws an offer" {
   expect see_off(edit player.state) == 2
 }
 
+test "a twist withdraws an offer, even with no cone to spare" {
+  var player = Player.new(first_day(), "\r ")
+  player.wait_to_see("paddle 1")
+  player.press("\r ")
+  player.wait_to_see("TWIST!")
+  expect player.screen().contains("paddle 1")
+  expect player.advice() == "Caught! Space twists free, and Enter gives in gracefully."
+  player.wait_to_see("Snatched! Half tip ₺2")
+  expect player.screen().contains("Too slow! It's mine!")
+}
+
 test "an offer gets its cues, and a dodge at NOW! is a False promise" {
   var player = Player.new(first_day(grannys_favorite: :false_promise), "\r\r")
   player.wait_to_see("ready")

@@ -1,6 +1,7 @@
 // The takings at the end of a day, as the player sees them.
-import ./app { App }
+import ./app { App, game_with }
 import ./customers { Customer }
+import ./day { closed_day_with }
 import ./game_helpers { first_day, sell_until, serve, turn_of }
 import ./player_helpers { Player }
 import ./wait_helpers { play_until, wait, wait_until }
@@ -91,6 +92,19 @@ test "the takings list the turns in order, and then those who were left in line"
   for i, customer in [Customer.granny, :child, :banker, :critic, :keeper] {
     expect rows[7 + i].contains("{customer.title.pad_end(20)}no cones were left")
   }
+}
+
+test "the takings rank the day by its tips" {
+  (low, high, rank) = each(
+    (0, 59, "You could be replaced by a freezer."),
+    (60, 159, "A promising apprentice."),
+    (160, 259, "People stop to watch."),
+    (260, 349, "The talk of the bazaar."),
+    (350, 410, "A legend of Kahramanmaraş!"),
+  )
+  tips = each(low, high)
+  screen = Player.new(game_with(closed_day_with(tips))).screen()
+  expect screen.lines()[13].contains("₺{tips} ") and screen.lines()[15].contains(rank)
 }
 
 test "the takings stay up for two seconds, and no Enter before then is remembered" {
