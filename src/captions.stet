@@ -1,7 +1,7 @@
 // What's said about the play: the customer's remarks, the latest result and the advice.
 import ./day { Day }
+import ./demeanor { Verdict, is_restless, showing_reaction, verdict }
 import ./mood { max_delight }
-import ./scene { reaction_ticks, restless_ticks }
 import ./tricks { Trick }
 import ./visit { Visit }
 
@@ -20,6 +20,13 @@ table exclamation(trick: Trick) -> Str {
   :take_back     => "Not even the cone?!"
 }
 
+table parting_words(feeling: Verdict) -> Str {
+  :fed_up   => "Finally."
+  :let_down => "Oh. Is that it?"
+  :happy    => "That was fun!"
+  :thrilled => "Bravo! Teşekkürler!"
+}
+
 const complaints = ["Seen that one.", "That again?", "Is that all you know?"]
 
 pub fn remark(day: Day) -> Str? {
@@ -30,10 +37,7 @@ pub fn remark(day: Day) -> Str? {
 
   if visit.ending is some(ending) {
     return match ending {
-      :served if visit.mood.is_annoyed() => "Finally."
-      :served if visit.mood.delight >= 70 => "Bravo! Teşekkürler!"
-      :served if visit.mood.delight >= 40 => "That was fun!"
-      :served => "Oh. Is that it?"
+      :served => parting_words(verdict(visit.mood))
       :snatched => "Too slow! It's mine!"
       :stormed_off => "Keep your ice cream!"
       :out_of_cones => "No cones? Really?"
@@ -41,13 +45,13 @@ pub fn remark(day: Day) -> Str? {
   }
 
   if visit.mood.is_annoyed() { return "Just GIVE it to me!" }
-  if visit.reaction is some(last) and last.age < reaction_ticks {
+  if showing_reaction(visit) is some(last) {
     if last.is_fresh { return exclamation(last.trick) }
     repeats = visit.mood.tricks.count(trick => trick == last.trick) - 1
     return complaints[min(repeats, complaints.size) - 1]
   }
 
-  if visit.mood.patience < restless_ticks { "All right, very funny..." } else { none }
+  if is_restless(visit.mood) { "All right, very funny..." } else { none }
 }
 
 pub data Banner { text: Text, is_good: Bool, is_close_shave: Bool = false }
@@ -64,8 +68,7 @@ pub fn banner(visit: Visit) -> Banner? {
     return Banner { text, is_good: ending is :served }
   }
 
-  last = try visit.reaction
-  if last.age >= reaction_ticks { return none }
+  last = try showing_reaction(visit)
 
   // There's no change if their delight was already full, or gone.
   points = if last.change > 0 {
@@ -147,7 +150,7 @@ pub fn advice(day: Day) -> Text {
   if visit.paddle.is_offered { return "Hold still, and let them take it." }
   if mood.is_annoyed() { return "The tip is melting away. Enter serves the scoop!" }
   if mood.delight == max_delight { return "They couldn't be happier. Enter serves the scoop." }
-  if mood.patience < restless_ticks { return "Their patience is nearly gone. Enter serves it." }
+  if is_restless(mood) { return "Their patience is nearly gone. Enter serves it." }
   if visit.paddle.is_drawn_back() {
     return "That's out of their reach. Swing forward to tempt them."
   }

@@ -32,7 +32,7 @@ test "the banner names the trick and what it did, and then the tip" {
   expect banner(visit) == Banner { text: "Somersault! +10", is_good: true }
   dodge(edit visit, [:flip])
   expect banner(visit) == Banner { text: "Somersault again -5", is_good: false }
-  wait(edit visit, reaction_ticks)
+  wait(edit visit, 36)
   expect banner(visit) is none
   finish(edit visit)
   expect banner(visit) == Banner { text: "Snatched! Half tip ₺7", is_good: false }
@@ -203,7 +203,7 @@ test "a close shave isn't marked once the visit's ending takes over the banner" 
     if visit.reach.hand.pose is :snapping { expect banner(visit)?.is_close_shave == true }
   }
 
-  expect visit.reaction is some(last) and last.is_close_shave and last.age < reaction_ticks
+  expect visit.reaction is some(last) and last.is_close_shave and last.age < 36
   expect banner(visit) == Banner { text: "Stormed off! No tip", is_good: false }
 }
 

@@ -4,6 +4,7 @@ import ./app
 import ./captions
 import ./customers { Customer }
 import ./day { Day }
+import ./demeanor { is_restless }
 import ./mood { Mood, max_delight }
 import ./picture { Ink, ink_on }
 import ./scene
@@ -87,7 +88,7 @@ fn draw_meters(edit frame: Frame, visit: Visit) {
   if mood.is_annoyed() {
     frame.append("ANNOYED!", red)
   } else {
-    style = if mood.patience < scene.restless_ticks { red } else { green }
+    style = if is_restless(mood) { red } else { green }
     append_meter(edit frame, mood.patience, visit.customer.patience, style)
   }
 

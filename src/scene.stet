@@ -2,6 +2,7 @@
 import ./art { Face, in_shadow, ink_of }
 import ./customers { Customer }
 import ./day { Day, arrival_ticks, farewell_ticks }
+import ./demeanor { is_restless, showing_reaction, verdict }
 import ./geometry { Point }
 import ./hand
 import ./paddle
@@ -14,12 +15,6 @@ const shoes_y = 33
 
 // The next in line stands at the back of the pavement, between two of the paddle's stations.
 const watchers_neck = Point { x: 31, y: 27 }
-
-// How long a trick stays on the customer's face, and on the screen.
-pub const reaction_ticks = 36
-
-// With this many ticks of patience left, it starts to show.
-pub const restless_ticks = 100
 
 // A cone's rim, and the two colors of its pattern.
 const waffle: [Ink; 3] = [222, 214, 172]
@@ -60,7 +55,7 @@ fn paint_stall(edit picture: Picture, visit: Visit) {
   picture.stamp(Point { x: 0, y: counter_y }, art.counter, ink_of)
 
   var sway = 0
-  if visit.reaction is some(last) and last.trick is :ding_dong and last.age < reaction_ticks {
+  if showing_reaction(visit) is some(last) and last.trick is :ding_dong {
     sway = last.age / 3 % 2 * 2 - 1
   }
 
@@ -140,24 +135,18 @@ fn hand_position(day: Day) -> Point {
 pub fn expression(visit: Visit) -> Face {
   if visit.ending is some(:stormed_off | :out_of_cones) { return :furious }
   if visit.has_scoop() {
-    return if visit.mood.delight >= 40 and not visit.mood.is_annoyed() { :laughing } else { :bored }
+    return if verdict(visit.mood) is :happy | :thrilled { :laughing } else { :bored }
   }
 
   if visit.mood.is_annoyed() { return :furious }
   if visit.reach.hand.pose is :winding_up(_) | :lunging(_) or visit.is_held() { return :intent }
-  if visit.reaction is some(last) and last.age < reaction_ticks {
-    return if last.is_fresh { :laughing } else { :bored }
-  }
-
-  if visit.mood.patience < restless_ticks { :bored } else { :curious }
+  reacting_face(visit) else if is_restless(visit.mood) { :bored } else { :curious }
 }
 
-fn watchers_expression(visit: Visit) -> Face {
-  if visit.reaction is some(last) and last.age < reaction_ticks {
-    if last.is_fresh { :laughing } else { :bored }
-  } else {
-    :curious
-  }
+// The face that a trick brings, to the customer and the next in line alike.
+fn reacting_face(visit: Visit) -> Face? {
+  last = try showing_reaction(visit)
+  if last.is_fresh { :laughing } else { :bored }
 }
 
 fn paint_watcher(edit picture: Picture, customer: Customer, visit: Visit) {
@@ -168,7 +157,8 @@ fn paint_watcher(edit picture: Picture, customer: Customer, visit: Visit) {
     else => l
   })))
 
-  paint_head(edit picture, watchers_neck, look, watchers_expression(visit), visit, in_shadow)
+  face = reacting_face(visit) else :curious
+  paint_head(edit picture, watchers_neck, look, face, visit, in_shadow)
 }
 
 fn paint_head(
