@@ -1,7 +1,7 @@
 // What's said about the play: the customer's remarks, the latest result and the advice.
 import ./day { Day }
 import ./demeanor { Verdict, is_restless, showing_reaction, verdict }
-import ./mood { max_delight }
+import ./mood { Mood, max_delight }
 import ./tricks { Trick }
 import ./visit { Visit }
 
@@ -128,34 +128,56 @@ pub fn advice(day: Day) -> Text {
   }
 
   visit = day.visit
-  mood = visit.mood
-  if day.phase is :greeting(_) { return "Enter begins. ♥ {how_to(mood.favorite)}" }
-  if visit.ending is not none { return "" }
+  match day.phase {
+    :greeting(_) => "Enter begins. ♥ {how_to(visit.mood.favorite)}"
+    :teasing => advice_in_turn(visit)
+    :farewell(_) | :closed(_) => ""
+  }
+}
+
+// Each of these comes ahead of those below it.
+fn advice_in_turn(visit: Visit) -> Text {
   if visit.is_held() {
-    return "Caught! Space twists free, and Enter gives in gracefully."
+    "Caught! Space twists free, and Enter gives in gracefully."
+  } else if visit.paddle.is_offered and visit.cones.on_paddle > 0 {
+    // Nobody takes a bare scoop, so an offer of one gets the usual advice.
+    advice_in_offer(visit)
+  } else if should_take_back(visit) {
+    how_to(:take_back)
+  } else if visit.cones.on_paddle == 0 {
+    "Nobody reaches for a bare scoop. C fetches a cone."
+  } else if reason_to_serve(visit.mood) is some(reason) {
+    reason
+  } else if visit.paddle.is_drawn_back() {
+    "That's out of their reach. Swing forward to tempt them."
+  } else {
+    what_next(visit)
   }
+}
 
-  if visit.paddle.is_offered and visit.cones.on_paddle > 0 and not mood.tricks.has(:false_promise) {
-    return "Hold still to serve, or dodge the lunge for a False promise."
+// While a False promise is fresh the player has a choice to make, and needs to see both sides of
+// it. After that, a Take-back comes first, since the hand will soon drop its cone.
+fn advice_in_offer(visit: Visit) -> Text {
+  if not visit.mood.tricks.has(:false_promise) {
+    "Hold still to serve, or dodge the lunge for a False promise."
+  } else if should_take_back(visit) {
+    how_to(:take_back)
+  } else {
+    "Hold still, and let them take it."
   }
+}
 
+fn should_take_back(visit: Visit) -> Bool {
   // Even a repeat is worth it, to save the day's last cone.
   is_last_cone = visit.cones.in_stack + visit.cones.on_paddle == 0
-  is_worth_taking = is_last_cone or not mood.tricks.has(:take_back)
-  if visit.cones.in_hand > 0 and is_worth_taking and can_do(:take_back, visit) {
-    return how_to(:take_back)
-  }
+  is_worth_taking = is_last_cone or not visit.mood.tricks.has(:take_back)
+  visit.cones.in_hand > 0 and is_worth_taking and can_do(:take_back, visit)
+}
 
-  if visit.cones.on_paddle == 0 { return "Nobody reaches for a bare scoop. C fetches a cone." }
-  if visit.paddle.is_offered { return "Hold still, and let them take it." }
+fn reason_to_serve(mood: Mood) -> Str? {
   if mood.is_annoyed() { return "The tip is melting away. Enter serves the scoop!" }
   if mood.delight == max_delight { return "They couldn't be happier. Enter serves the scoop." }
-  if is_restless(mood) { return "Their patience is nearly gone. Enter serves it." }
-  if visit.paddle.is_drawn_back() {
-    return "That's out of their reach. Swing forward to tempt them."
-  }
-
-  what_next(visit)
+  if is_restless(mood) { "Their patience is nearly gone. Enter serves it." } else { none }
 }
 
 fn what_next(visit: Visit) -> Text {
