@@ -43,7 +43,7 @@ pub fn draw_title(edit frame: Frame) {
   for row, line in introduction { frame.put(37, 4 + row, line, plain) }
 }
 
-pub fn draw_tricks(edit frame: Frame, mood: Mood) {
+pub fn draw_pause(edit frame: Frame, mood: Mood) {
   draw_card(edit frame, 5, 2, (70, 18), "PAUSED", "P or Enter carries on")
   for row, trick in Trick.all {
     (text, style) = marked(trick, mood)

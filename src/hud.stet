@@ -48,7 +48,7 @@ pub fn draw(edit frame: Frame, day: Day, has_captions: Bool) {
   draw_cone_counts(edit frame, day)
   draw_heading(edit frame, day)
   draw_meters(edit frame, day.visit)
-  draw_tricks(edit frame, day.visit.mood)
+  draw_checklist(edit frame, day.visit.mood)
   if has_captions and day.phase is not :closed(_) {
     if day.phase is :greeting(_) { draw_line(edit frame, day) } else { draw_next(edit frame, day) }
     draw_captions(edit frame, day)
@@ -164,7 +164,7 @@ pub fn marked(trick: Trick, mood: Mood) -> (Text, Style) {
   if mood.watched.has(trick) { ("~{trick.title}", faint) } else { ("·{trick.title}", plain) }
 }
 
-fn draw_tricks(edit frame: Frame, mood: Mood) {
+fn draw_checklist(edit frame: Frame, mood: Mood) {
   for i, trick in Trick.all {
     (text, style) = marked(trick, mood)
     frame.put(trick_columns[i % 6], tricks_row + i / 6, text, style)

@@ -51,7 +51,7 @@ fn draw_centered(edit frame: Frame, state: App) {
   hud.draw(edit screen, state.day, has_captions: state.screen is :playing)
   match state.screen {
     :title => cards.draw_title(edit screen)
-    :paused => cards.draw_tricks(edit screen, state.day.visit.mood)
+    :paused => cards.draw_pause(edit screen, state.day.visit.mood)
     :playing => if state.day.phase is :closed(_) {
       cards.draw_takings(edit screen, state.day, state.best)
     }
