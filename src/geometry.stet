@@ -1,8 +1,11 @@
 // Positions on the stage, in pixels from its top left corner. The seller is on the left.
 
+pub const stage_width = 80
+pub const stage_height = 36
+
 pub data Point { x: Int, y: Int }
 
-pub fn Point.is_on_stage(self) -> Bool { 0 <= @x < 80 and 0 <= @y < 36 }
+pub fn Point.is_on_stage(self) -> Bool { 0 <= @x < stage_width and 0 <= @y < stage_height }
 
 pub fn Point.moved(self, right: Int, down: Int) -> Point { Point { x: @x + right, y: @y + down } }
 

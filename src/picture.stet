@@ -1,6 +1,6 @@
-// A grid of pixels, shown two to a terminal cell by half blocks.
+// The stage's pixels, shown two to a terminal cell by half blocks.
 import extra/tui { Frame, Style }
-import ./geometry { Point }
+import ./geometry { Point, stage_height, stage_width }
 
 // One of the terminal's 256 numbered colors.
 pub type Ink = u8
@@ -8,14 +8,11 @@ pub type Ink = u8
 // The backdrop is drawn as blank cells, so that the figures still show on a terminal without color.
 data Pixel { ink: Ink, is_figure: Bool }
 
-pub const width = 80
-pub const height = 36
-
-pub type Picture { pixels: List<Pixel> } where pixels.size == width * height
+pub type Picture { pixels: List<Pixel> } where pixels.size == stage_width * stage_height
 
 pub fn Picture.new(backdrop: fn(Point) -> Ink) -> Picture {
-  pixels = List.filled_by(width * height, i => {
-    Pixel { ink: backdrop(Point { x: i % width, y: i / width }), is_figure: false }
+  pixels = List.filled_by(stage_width * stage_height, i => {
+    Pixel { ink: backdrop(Point { x: i % stage_width, y: i / stage_width }), is_figure: false }
   })
 
   Picture { pixels }
@@ -23,8 +20,8 @@ pub fn Picture.new(backdrop: fn(Point) -> Ink) -> Picture {
 
 // Whatever falls outside the picture is clipped.
 pub fn Picture.dot(edit self, at: Point, ink: Ink) {
-  if 0 <= at.x < width and 0 <= at.y < height {
-    @pixels[at.y * width + at.x] = Pixel { ink, is_figure: true }
+  if at.is_on_stage() {
+    @pixels[at.y * stage_width + at.x] = Pixel { ink, is_figure: true }
   }
 }
 
@@ -43,9 +40,10 @@ pub fn Picture.stamp(edit self, corner: Point, sprite: Str, ink_of: fn(u8) -> In
 }
 
 pub fn Picture.show(self, edit frame: Frame, first_row: Int) {
-  for row in 0..height / 2 {
-    for x in 0..width {
-      (glyph, style) = cell(@pixels[2 * row * width + x], @pixels[(2 * row + 1) * width + x])
+  for row in 0..stage_height / 2 {
+    for x in 0..stage_width {
+      (glyph, style) =
+        cell(@pixels[2 * row * stage_width + x], @pixels[(2 * row + 1) * stage_width + x])
       frame.put(x, first_row + row, glyph, style)
     }
   }

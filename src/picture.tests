@@ -1,5 +1,5 @@
 fn top_rows(picture: Picture) -> List<Text> {
-  var frame = Frame.new((width, height / 2))
+  var frame = Frame.new((stage_width, stage_height / 2))
   picture.show(edit frame, 0)
   frame.text().lines().first_items(2).map(line => "{line.trim_end()}")
 }

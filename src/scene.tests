@@ -2,6 +2,7 @@ import random
 import extra/tui { Frame }
 import ./cones { Cones, fits_in_picture }
 import ./game_helpers { first_day }
+import ./geometry { stage_height, stage_width }
 import ./hud
 import ./player_helpers { Player }
 import ./visit_helpers { dodge, every_move, finish, pick_move, visit_with }
@@ -125,8 +126,9 @@ fn all_pixels(cone: Point, is_right: fn(Point, Ink) -> Bool) -> Bool {
   true
 }
 
+// The stage's size is written out here, to check the one that the rules and the picture share.
 fn is_unclipped(cone: Point) -> Bool {
-  all_pixels(cone, (at, _) => 0 <= at.x < picture.width and 0 <= at.y < picture.height)
+  all_pixels(cone, (at, _) => 0 <= at.x < 80 and 0 <= at.y < 36)
 }
 
 fn Day.play_and_wait(edit self, moves: [Move], ticks: Int) {
@@ -138,7 +140,7 @@ fn Day.play_and_wait(edit self, moves: [Move], ticks: Int) {
 fn expect_to_see_it_fall(edit day: Day) {
   next = day.visit.cones.on_ground.size
   wait_until(edit day, now => now.visit.cones.on_ground.size != next)
-  for _ in 0..picture.height {
+  for _ in 0..stage_height {
     expect is_unclipped(day.visit.cones.on_ground[next])
     day.tick()
   }
@@ -176,16 +178,16 @@ test "a cone that's twisted off upside down by the bell stays in the picture" {
 }
 
 test "the rules and the artwork agree on where a dropped cone fits" {
-  for y in -5..picture.height + 5 {
-    for x in -5..picture.width + 5 {
+  for y in -5..stage_height + 5 {
+    for x in -5..stage_width + 5 {
       expect fits_in_picture(Point { x, y }) == is_unclipped(Point { x, y })
     }
   }
 }
 
 test "from anywhere, a cone falls to the ground, and keeps its slant unless that would clip it" {
-  for y in 0..picture.height {
-    for x in 0..picture.width {
+  for y in 0..stage_height {
+    for x in 0..stage_width {
       if not is_unclipped(Point { x, y }) { continue }
 
       var dropped = Cones.new()
