@@ -171,7 +171,7 @@ fn should_take_back(visit: Visit) -> Bool {
   // Even a repeat is worth it, to save the day's last cone.
   is_last_cone = visit.cones.in_stack + visit.cones.on_paddle == 0
   is_worth_taking = is_last_cone or not visit.mood.tricks.has(:take_back)
-  visit.cones.in_hand > 0 and is_worth_taking and can_do(:take_back, visit)
+  visit.cones.in_hand is :cone(_) and is_worth_taking and can_do(:take_back, visit)
 }
 
 fn reason_to_serve(mood: Mood) -> Str? {

@@ -121,7 +121,7 @@ test "the advice never names a key that can't help, as the cones run out" (seed:
     // This player twists out of every catch, and often swings back for the cone.
     if visit.is_held() {
       day.play(:twist)
-    } else if visit.cones.in_hand > 0 and visit.paddle.is_recoiling and rng.below(15) == 0 {
+    } else if visit.cones.in_hand is :cone(_) and visit.paddle.is_recoiling and rng.below(15) == 0 {
       day.play(:swing(:forward))
     } else if rng.below(80) == 0 {
       day.play(pick_move(edit rng, idle_moves))
@@ -269,7 +269,7 @@ fn would_move(visit: Visit, direction: Direction) -> Bool {
 fn modeled_suggestions(visit: Visit) -> List<Trick> {
   (mood, cones) = (visit.mood, visit.cones)
   var order = [mood.favorite] + Trick.all.filter(trick => not mood.watched.has(trick)) + Trick.all
-  if cones.in_hand > 0 { order.insert(0, :take_back) }
+  if cones.in_hand is :cone(_) { order.insert(0, :take_back) }
   order.filter(
     trick => not mood.tricks.has(trick) and match trick {
       :take_back => cones.on_paddle < 3

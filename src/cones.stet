@@ -1,4 +1,5 @@
-// Where each of the day's cones is. Only this module can move one.
+// Where each of the day's cones is, and what the customer has been left holding. Only this module
+// can move one.
 import ./geometry { Point }
 
 pub const cones_per_day = 20
@@ -6,18 +7,26 @@ pub const max_nested = 3
 
 const ground_y = 33
 
+// What a twist has left in a hand. It holds one thing at most, and a cone is always held straight.
+pub type Handful = nothing | napkin | cone(is_upside_down: Bool)
+
+pub fn Handful.cone_count(self) -> Size {
+  if self is :cone(_) { 1 } else { 0 }
+}
+
 pub type Cones {
   pub readonly in_stack: Size = cones_per_day,
   pub readonly on_paddle: Size = 0,
   // In the hand of the customer at the stall.
-  pub readonly in_hand: Size = 0,
+  pub readonly in_hand: Handful = :nothing,
   // In the hands of customers who have been served.
   pub readonly served: Size = 0,
   // Where each one lies, or how far it has fallen.
   pub readonly on_ground: List<Point> = [],
 }
   // **No cone appears or vanishes.**
-  claim @in_stack + @on_paddle + @in_hand + @served + @on_ground.size == cones_per_day
+  claim @in_stack + @on_paddle + Int(@in_hand is :cone(_)) + @served + @on_ground.size
+    == cones_per_day
   claim @on_paddle <= max_nested
 
   // **Every cone on the ground is inside the picture.**
@@ -48,17 +57,23 @@ pub fn Cones.nest(edit self) {
   @on_paddle += 1
 }
 
-pub fn Cones.leave_outer_in_hand(edit self) {
-  require @on_paddle > 0
+pub fn Cones.leave_outer_in_hand(edit self, is_upside_down: Bool) {
+  require @on_paddle > 0 and @in_hand is :nothing
 
   @on_paddle -= 1
-  @in_hand += 1
+  @in_hand = :cone(is_upside_down)
+}
+
+pub fn Cones.leave_napkin_in_hand(edit self) {
+  require @in_hand is :nothing
+
+  @in_hand = :napkin
 }
 
 pub fn Cones.take_back(edit self) {
-  require @in_hand > 0 and @has_room()
+  require @in_hand is :cone(_) and @has_room()
 
-  @in_hand -= 1
+  @in_hand = :nothing
   @on_paddle += 1
 }
 
@@ -69,11 +84,12 @@ pub fn Cones.drop_outer(edit self, from: Point) {
   @on_ground.push(from)
 }
 
+// The hand lets go of whatever it has. A cone falls to the ground, and a napkin is just gone.
 pub fn Cones.drop_from_hand(edit self, from: Point) {
-  require @in_hand > 0 and fits_in_picture(from)
+  require @in_hand is not :nothing and fits_in_picture(from)
 
-  @in_hand -= 1
-  @on_ground.push(from)
+  if @in_hand is :cone(_) { @on_ground.push(from) }
+  @in_hand = :nothing
 }
 
 // The customer gets the scoop, and every cone that's nested under it.

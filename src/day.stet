@@ -33,7 +33,7 @@ pub type Day {
 
   // A turn starts as the line left its customer, and the teasing only uses up their patience.
   claim if @phase is :greeting(_) {
-    @visit.cones.in_hand == 0 and @visit == visit_for(@line.at_stall(), @visit.cones)
+    @visit.cones.in_hand is :nothing and @visit == visit_for(@line.at_stall(), @visit.cones)
   }
 
   claim @visit.mood.patience <= @line.at_stall().mood().patience
@@ -80,7 +80,7 @@ pub fn Day.new(seed: Int, is_shuffled: Bool = false) -> Day {
 
 // The scoop starts in two cones, unless that would leave someone in line without one.
 fn welcome(line: Line, take cones: Cones) -> Visit {
-  proved require cones.in_hand == 0
+  proved require cones.in_hand is :nothing
 
   claim result.is_sound() and result.ticks_left() <= longest_visit
   claim result.customer == line.at_stall().customer
@@ -98,7 +98,7 @@ fn welcome(line: Line, take cones: Cones) -> Visit {
 }
 
 fn visit_for(guest: Guest, take cones: Cones) -> Visit {
-  proved require cones.in_hand == 0
+  proved require cones.in_hand is :nothing
 
   Visit.new(guest.customer, guest.mood(), guest.rhythm, cones)
 }

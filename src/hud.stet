@@ -104,7 +104,7 @@ fn draw_cone_counts(edit frame: Frame, day: Day) {
   frame.put(2, stage_row + 13, "      DONDURMA", Style { ..ink_on(220, 88), bold: true })
   frame.put(2, stage_row + 14, "stack {cones.in_stack}", Style { ..sign, reverse: is_short })
   frame.put(13, stage_row + 14, "paddle {cones.on_paddle}", sign)
-  frame.put(2, stage_row + 15, "hands {cones.in_hand + cones.served}", sign)
+  frame.put(2, stage_row + 15, "hands {cones.in_hand.cone_count() + cones.served}", sign)
   frame.put(13, stage_row + 15, "ground {cones.on_ground.size}", sign)
 }
 

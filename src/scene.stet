@@ -209,15 +209,17 @@ fn paint_hand(edit picture: Picture, day: Day) {
   visit = day.visit
   at = hand_position(day)
   if visit.has_scoop() { paint_treat(edit picture, at.moved(0, -5), at, 1) }
-  if visit.cones.in_hand > 0 {
-    tip = at.moved(0, if visit.is_cone_upside_down { 6 } else { -6 })
-    paint_cone(edit picture, tip, at, 0, waffle)
+  match visit.cones.in_hand {
+    :nothing => {}
+    :napkin => picture.stamp(at.moved(-3, -4), art.napkin, ink_of)
+    :cone(is_upside_down) => {
+      tip = at.moved(0, if is_upside_down { 6 } else { -6 })
+      paint_cone(edit picture, tip, at, 0, waffle)
+    }
   }
 
-  if visit.is_napkin_in_hand { picture.stamp(at.moved(-3, -4), art.napkin, ink_of) }
-
   match visit.reach.hand.pose {
-    _ if visit.has_scoop() or visit.is_held() or visit.cones.in_hand > 0 => {
+    _ if visit.has_scoop() or visit.is_held() or visit.cones.in_hand is :cone(_) => {
       picture.stamp(at.moved(-1, -1), art.grasp, ink_of)
     }
     _ if visit.ending is not none => picture.stamp(at.moved(-1, -1), art.fist, ink_of)

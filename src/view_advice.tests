@@ -9,10 +9,10 @@ test "the advice passes over a Take-back while the paddle is full" {
   expect player.advice().starts_with("Take-back")
   player.press("cc")
   player.wait_to_see("paddle 3")
-  expect player.state.day.visit.cones.in_hand == 1
+  expect player.state.day.visit.cones.in_hand is :cone(_)
   play_until(
     edit player,
-    now => now.state.day.visit.cones.in_hand == 0,
+    now => now.state.day.visit.cones.in_hand is :nothing,
     (edit now) => { expect now.advice().starts_with("♥ Ding dong") },
   )
 }
@@ -43,7 +43,7 @@ test "at full delight the advice is to serve, however little patience is left, u
   player.dodge_each("wsdaf", close_shaves: 5)
   expect player.twist_free().contains("Dunce cap! +8") and player.delight() == 100
   player.press("a")
-  wait_until(edit player, now => now.state.day.visit.cones.in_hand == 0)
+  wait_until(edit player, now => now.state.day.visit.cones.in_hand is :nothing)
   expect player.advice() == "They couldn't be happier. Enter serves the scoop."
 
   for patience in [100, 99, 0] {

@@ -13,7 +13,7 @@ fn Player.let_paddle_stop(edit self) {
 
 // Waits until the hand has let go of the empty cone, one way or the other, and returns the screen.
 fn Player.let_cone_go(edit self) -> Text {
-  wait_until(edit self, now => now.state.day.visit.cones.in_hand == 0)
+  wait_until(edit self, now => now.state.day.visit.cones.in_hand is :nothing)
   @screen()
 }
 

@@ -44,9 +44,6 @@ pub type Visit {
   pub readonly mood: Mood,
   pub readonly paddle: Paddle = Paddle.new(),
   pub readonly napkin: Napkin = :absent,
-  pub readonly is_napkin_in_hand: Bool = false,
-  // Which way up the hand holds its empty cone, while it has one.
-  pub readonly is_cone_upside_down: Bool = false,
   // The cones that the paddle is on its way to fetch.
   cones_wanted: Size = 0,
   // The ticks that are left of a twist.
@@ -58,7 +55,7 @@ pub type Visit {
 }
 
 pub fn Visit.new(customer: Customer, take mood: Mood, rhythm: u8, take cones: Cones) -> Visit {
-  proved require cones.in_hand == 0
+  proved require cones.in_hand is :nothing
   proved require mood.delight <= 50 and 0 <= mood.patience <= customer.patience
 
   claim result.is_sound() and result.customer == customer and result.cones == old cones
@@ -306,8 +303,7 @@ fn Visit.move_paddle(edit self) {
 
 // The hand drops whatever it was fooled with.
 fn Visit.let_go(edit self) {
-  if @cones.in_hand > 0 { @cones.drop_from_hand(@reach.hand.at) }
-  @is_napkin_in_hand = false
+  if @cones.in_hand is not :nothing { @cones.drop_from_hand(@reach.hand.at) }
 }
 
 fn Visit.is_hand_on_grip(self) -> Bool {
@@ -315,15 +311,15 @@ fn Visit.is_hand_on_grip(self) -> Bool {
 }
 
 // Where the scoop would sit in the empty cone that the hand holds.
-fn Visit.mouth(self) -> Point {
-  @reach.hand.at.moved(0, if @is_cone_upside_down { hand_to_mouth } else { -hand_to_mouth })
+fn Visit.mouth(self, is_upside_down: Bool) -> Point {
+  @reach.hand.at.moved(0, if is_upside_down { hand_to_mouth } else { -hand_to_mouth })
 }
 
 fn Visit.can_pick_up(self) -> Bool {
   // The scoop may still be near the mouth as it draws away, which isn't a take-back.
-  @cones.in_hand > 0
+  @cones.in_hand is :cone(is_upside_down)
     and @cones.has_room()
-    and @paddle.tip.distance_to(@mouth()) <= catch_radius
+    and @paddle.tip.distance_to(@mouth(is_upside_down)) <= catch_radius
     and not @paddle.is_recoiling
 }
 
@@ -363,13 +359,13 @@ fn Visit.slip_free(edit self) -> Touch {
   @paddle.recoil()
   if @napkin is :wrapped {
     @napkin = :absent
-    @is_napkin_in_hand = true
+    @cones.leave_napkin_in_hand()
     return :napkin
   }
 
-  @cones.leave_outer_in_hand()
-  @is_cone_upside_down = @paddle.is_upside_down()
-  :cone(@is_cone_upside_down, @cones.on_paddle == 0)
+  is_upside_down = @paddle.is_upside_down()
+  @cones.leave_outer_in_hand(is_upside_down)
+  :cone(is_upside_down, @cones.on_paddle == 0)
 }
 
 // The last cone sticks to the scoop, so it only comes off in a hand.
@@ -398,7 +394,7 @@ fn Visit.due_ending(self) -> Ending? {
   if @is_held() and @paddle.is_offered { return :served }
   if @tug == 0 { return :snatched }
   if @mood.has_had_enough() and not @is_held() { return :stormed_off }
-  if @cones.in_stack + @cones.on_paddle + @cones.in_hand == 0 { return :out_of_cones }
+  if @cones.in_stack + @cones.on_paddle + @cones.in_hand.cone_count() == 0 { return :out_of_cones }
   none
 }
 

@@ -278,9 +278,9 @@ test "twists peel off the napkin and then each cone, for every customer" {
   var visit = visit_with(each(Customer.all), 1)
   for move in [Move.fetch_napkin, :fetch_cone, :fetch_cone, :fetch_cone] { visit.play(move) }
   twist_free(edit visit)
-  expect visit.is_napkin_in_hand and visit.cones.on_paddle == 3
+  expect visit.cones.in_hand is :napkin and visit.cones.on_paddle == 3
   twist_free(edit visit)
-  expect not visit.is_napkin_in_hand and visit.cones.in_hand == 1
+  expect visit.cones.in_hand is :cone(_)
   visit.play(:flip)
   visit.play(:swing(:forward))
   visit.play(:swing(:forward))
@@ -397,7 +397,7 @@ test "a twist with no hand there drops the napkin, and no cone from under it" {
   wait(edit visit, 4)
   expect visit.napkin is :wrapped
   visit.tick()
-  expect visit.napkin is :absent and not visit.is_napkin_in_hand
+  expect visit.napkin is :absent and visit.cones.in_hand is :nothing
   expect visit.cones.on_paddle == nested and visit.cones.on_ground.is_empty()
 }
 
@@ -526,11 +526,11 @@ test "an offer picks up the empty cone, but isn't a Take-back" {
   twist_free(edit visit)
   expect visit.mood.delight == 22
   visit.play(:swing(:forward))
-  wait_until(edit visit, now => now.cones.in_hand == 0)
+  wait_until(edit visit, now => now.cones.in_hand is :nothing)
   expect visit.mood.delight == 38
   twist_free(edit visit)
   wait_until(edit visit, now => now.paddle.tip == now.paddle.station())
-  expect visit.mood.delight == 33 and visit.cones.in_hand == 1
+  expect visit.mood.delight == 33 and visit.cones.in_hand is :cone(_)
   visit.play(:offer)
   expect_served(edit visit, delight: 33, tip: 13, tricks: [:empty_cone, :take_back, :empty_cone])
   expect visit.cones.served == 2
@@ -617,13 +617,11 @@ test "whatever is pressed, the customer leaves and nothing is left behind" (seed
   pace = rng.between(1, 40)
   for _ in 0..visit.customer.patience + 1500 {
     fumble(edit visit, edit rng, pace)
-    if visit.cones.in_hand > 0 or visit.is_napkin_in_hand or visit.is_held() {
+    if visit.cones.in_hand is not :nothing or visit.is_held() {
       expect visit.reach.hand.pose is :snapping | :closed(_)
     }
-
-    expect visit.cones.in_hand <= 1
   }
 
-  expect visit.ending is not none and visit.cones.on_paddle == 0 and visit.cones.in_hand == 0
+  expect visit.ending is not none and visit.cones.on_paddle == 0 and visit.cones.in_hand is :nothing
   expect visit.has_scoop() == (visit.cones.served > 0)
 }

@@ -8,11 +8,10 @@ part of visit
 // What holds between ticks. It can't be a claim on the type, since a tick breaks it partway
 // through.
 pub spec fn Visit.is_sound(self) -> Bool {
-  is_holding = @cones.in_hand > 0 or @is_napkin_in_hand
+  is_holding = @cones.in_hand is not :nothing
   @reach.delay == @customer.delay
     and has_reach_in_picture(self)
-    and @cones.in_hand <= 1
-    and (@cones.in_hand == 0 or @is_cone_upside_down == (@reaction?.trick == :dunce_cap))
+    and (@cones.in_hand is not :cone(_) or @cones.in_hand == :cone(@reaction?.trick == :dunce_cap))
     and (not is_holding or ticks_closed(@reach.hand) > 0)
     and (@napkin is not :wrapped or @cones.on_paddle > 0)
     and (@ending is none or (@cones.on_paddle == 0 and not is_holding))
@@ -110,7 +109,7 @@ spec fn felt(before: Visit, after: Visit) -> Touch? {
     return :air(seen, now)
   }
 
-  is_still_in_hand = before.cones.in_hand > 0 and hand.pose is :closed(_)
+  is_still_in_hand = before.cones.in_hand is :cone(_) and hand.pose is :closed(_)
   is_swung_in = is_at_mouth(before, after) and not before.paddle.is_recoiling
   if is_still_in_hand and before.cones.on_paddle < 3 and is_swung_in { :cone_taken } else { none }
 }
@@ -137,15 +136,12 @@ spec fn is_shaved(before: Visit, after: Visit) -> Bool {
 spec fn shows_outcome(touch: Touch, before: Visit, after: Visit) -> Bool {
   (was, now) = (before.cones, after.cones)
   after.tug is none and match touch {
-    :air(_, _) => now.in_hand == 0 and not after.is_napkin_in_hand
-    :napkin => after.is_napkin_in_hand
-      and after.napkin is :absent
-      and now.on_paddle == was.on_paddle
-      and now.in_hand == 0
-    :cone(_, _) => now.in_hand == 1 and now.on_paddle == was.on_paddle - 1
+    :air(_, _) => now.in_hand is :nothing
+    :napkin => now.in_hand is :napkin and after.napkin is :absent and now.on_paddle == was.on_paddle
+    :cone(_, _) => now.in_hand is :cone(_) and now.on_paddle == was.on_paddle - 1
     // A twist that runs out on the same tick may drop the cone again. If an offer picks it up as
     // they storm off, it goes back in the stack.
-    :cone_taken => now.in_hand == 0
+    :cone_taken => now.in_hand is :nothing
       and (now.on_paddle == was.on_paddle + 1 or before.twist == 1 or after.ending == :stormed_off)
   }
 }
@@ -156,11 +152,12 @@ spec fn has_moved_cones_fairly(before: Visit, after: Visit) -> Bool {
   touch = felt(before, after)
   is_over = after.ending is not none
 
+  held = Int(was.in_hand is :cone(_))
   fetched = Int(has_fetched_cone(before, after))
   peeled = Int(touch is some(:cone(_, _)))
   taken_back = Int(touch is some(:cone_taken))
   is_open = is_over or after.reach.hand.pose is not :closed(_)
-  let_go = if is_open { was.in_hand - taken_back } else { 0 }
+  let_go = if is_open { held - taken_back } else { 0 }
   nested = was.on_paddle + fetched + taken_back
 
   // A napkin comes off before any cone, and the last cone only comes off in a hand.
@@ -171,7 +168,7 @@ spec fn has_moved_cones_fairly(before: Visit, after: Visit) -> Bool {
   handed_over = if after.ending is some(:served | :snatched) { nested } else { 0 }
   put_back = if after.ending is some(:stormed_off) { nested - twisted_off } else { 0 }
   now.in_stack == was.in_stack - fetched + put_back
-    and now.in_hand == was.in_hand + peeled - taken_back - let_go
+    and Int(now.in_hand is :cone(_)) == held + peeled - taken_back - let_go
     and now.served == was.served + handed_over
     and now.on_ground.size == was.on_ground.size + let_go + twisted_off
 }
@@ -224,7 +221,7 @@ const longest_reprieve = 30
 // that's a catch, a tug, a twist and a take-back.
 spec fn reprieve(visit: Visit) -> Int {
   if visit.tug is some(left) { return left + 2 }
-  if visit.cones.in_hand > 0 { return 2 }
+  if visit.cones.in_hand is :cone(_) { return 2 }
   if ticks_closed(visit.reach.hand) > 0 { 1 } else { longest_reprieve }
 }
 
