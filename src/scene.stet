@@ -7,7 +7,7 @@ import ./geometry { Point }
 import ./hand
 import ./paddle
 import ./picture { Ink, Picture }
-import ./visit { Visit }
+import ./visit { Visit, hand_to_mouth }
 
 const sellers_hands = Point { x: 13, y: 20 }
 const counter_y = 25
@@ -208,12 +208,18 @@ fn paint_customer(edit picture: Picture, day: Day) {
 fn paint_hand(edit picture: Picture, day: Day) {
   visit = day.visit
   at = hand_position(day)
-  if visit.has_scoop() { paint_treat(edit picture, at.moved(0, -5), at, 1) }
+  if visit.has_scoop() {
+    paint_treat(edit picture, at.moved(0, -hand_to_mouth), at, 1)
+  }
+
   match visit.cones.in_hand {
     :nothing => {}
     :napkin => picture.stamp(at.moved(-3, -4), art.napkin, ink_of)
     :cone(is_upside_down) => {
-      tip = at.moved(0, if is_upside_down { 6 } else { -6 })
+      // A rim is painted two pixels from `tip`. Starting a pixel beyond the mouth puts the rim
+      // right beside the spot that the scoop has to come to.
+      beyond_mouth = hand_to_mouth + 1
+      tip = at.moved(0, if is_upside_down { beyond_mouth } else { -beyond_mouth })
       paint_cone(edit picture, tip, at, 0, waffle)
     }
   }

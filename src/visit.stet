@@ -14,8 +14,9 @@ import ./tricks { Touch, Trick, recognize }
 // come as near to an empty cone's mouth to pick it up.
 const catch_radius = 2
 
-// How far an empty cone's mouth is from the hand that holds it.
-const hand_to_mouth = 5
+// How far an empty cone's mouth is from the hand that holds it. The mouth is where the scoop would
+// sit, and scene.stet draws the cone from this too.
+pub const hand_to_mouth = 5
 
 // A dodge is a close shave if the cones were still there to be caught this many ticks earlier.
 pub const close_shave_ticks = 2
