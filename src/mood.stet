@@ -63,6 +63,11 @@ pub spec fn Mood.ticks_to_sour(self) -> Int {
   max(@patience + last_chance, 0) + draining
 }
 
+// The most that one fresh trick can add to `ticks_to_sour`. The best is a favorite Ding dong or
+// False promise with a close shave, for 2 * 14 + 6 = 34 points, and each takes 3 ticks to drain
+// away.
+pub const most_ticks_bought = 102
+
 pub spec fn Mood.fresh_tricks(self) -> Int { count_unseen(@tricks) }
 
 spec fn count_unseen(seen: [Trick]) -> Int { Trick.all.count(trick => not seen.has(trick)) }
@@ -122,7 +127,7 @@ pub fn Mood.enjoy(edit self, trick: Trick, is_close_shave: Bool = false) {
     @fresh_tricks() == (old self).fresh_tricks() and @ticks_to_sour() <= (old self).ticks_to_sour()
   } else {
     @fresh_tricks() == (old self).fresh_tricks() - 1
-      and @ticks_to_sour() <= (old self).ticks_to_sour() + 102
+      and @ticks_to_sour() <= (old self).ticks_to_sour() + most_ticks_bought
   }
 
   repeats = @tricks.count(earlier => earlier == trick)

@@ -1,11 +1,11 @@
 // One customer's time at the stall, where the paddle and the hand meet.
-part visit_terms
+part visit_terms, visit_proofs
 
 import ./cones { Cones, fits_in_picture, max_nested }
 import ./customers { Customer, Purse }
 import ./geometry { Point }
 import ./hand { Hand, Sight, closed_ticks }
-import ./mood { Mood, is_moved_by }
+import ./mood { Mood, is_moved_by, most_ticks_bought }
 import ./paddle { Direction, Paddle, supplies }
 import ./reach { Reach }
 import ./tricks { Touch, Trick, recognize }
@@ -254,38 +254,6 @@ pub fn Visit.tick(edit self) {
   } else if @due_ending() is some(ending) {
     @end(ending)
   }
-}
-
-// **A close shave goes by where the cones really were.** From any state, let a tick pass and note
-// where they are. Make any moves before each of the next two. If a miss scores on the last, it's a
-// close shave just if the hand would have caught the cones where they were noted.
-pub fn shave_looks_back_two_ticks(start: Visit, first: [Move], second: [Move]) -> ProofOnly<Bool> {
-  proved require start.is_sound()
-
-  claim result
-
-  var visit = start
-  visit.tick()
-  spec noted = visit
-  visit.play_all(first)
-  visit.tick()
-  visit.play_all(second)
-  spec before = visit
-  visit.tick()
-  proof_only(
-    if scored(before, visit) is some(:air(_, _)) {
-      would_catch = noted.cones.on_paddle > 0 and is_on_grip(Visit { ..noted, reach: visit.reach })
-      visit.reaction?.is_close_shave == would_catch
-    }
-  )
-}
-
-fn Visit.play_all(edit self, moves: [Move]) {
-  proved require @is_sound()
-
-  claim @is_sound() and @reach == old @reach and @ending == old @ending
-
-  for move in moves { @play(move) }
 }
 
 fn Visit.move_paddle(edit self) {

@@ -211,7 +211,7 @@ pub spec fn Visit.ticks_left(self) -> Int {
   if @ending is not none { return 0 }
   souring = @mood.ticks_to_sour()
   souring
-    + (102 + longest_reprieve) * @mood.fresh_tricks()
+    + (most_ticks_bought + longest_reprieve) * @mood.fresh_tricks()
     + if souring > 0 { longest_reprieve } else { reprieve(self) }
 }
 
