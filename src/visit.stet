@@ -155,10 +155,12 @@ pub fn Visit.play(edit self, move: Move) {
   }
 }
 
+// The claims follow a tick through: the hand moves, it feels something, the cones change places,
+// the mood responds, and the visit may end. The last few rule out harm, whatever those rules say.
 pub fn Visit.tick(edit self) {
   proved require @is_sound()
 
-  claim @is_sound()
+  claim @is_sound() and @customer == old @customer
 
   // The hand gets one step, which acts on the oldest sight and not on the paddle as it is now.
   claim if old @ending is none {
@@ -168,27 +170,34 @@ pub fn Visit.tick(edit self) {
       and is_picture_of(newest, old self, self)
   }
 
-  // **A trick is something that happened to the hand.** Each miss, twisted catch and take-back
-  // scores once unless an offer stands, and nothing else does.
+  // The hand is left with what it felt, and a catch or a twist runs its course.
   claim if felt(old self, self) is some(touch) { shows_outcome(touch, old self, self) }
+  claim @tug == if @ending is none { tug_for(old self, self) } else { none }
+  claim if old @ending is none { twists_fairly(old self, self) }
+
+  // A twist that works sends the paddle back from the hand, along the nearest row, and withdraws
+  // any offer. A tick does nothing else to an offer, or to where the paddle is headed. So only a
+  // key can end the recoil, and allow a pick-up.
+  claim if felt(old self, self) is some(:napkin | :cone(_, _)) {
+    4 <= @paddle.tip.x - @paddle.station().x <= 14
+      and is_nearest_row(@paddle.station().y, @paddle.tip.y)
+      and @paddle.is_recoiling
+      and not @paddle.is_offered
+  } else {
+    @paddle.station() == (old @paddle).station()
+      and @paddle.is_recoiling == (old @paddle).is_recoiling
+      and @paddle.is_offered == (old @paddle).is_offered
+  }
+
+  // **Each cone goes where the play sends it.**
+  claim has_moved_cones_fairly(old self, self)
+
+  // **A trick is something that happened to the hand.** Each miss, twisted catch and take-back
+  // scores once, and nothing else does. But **serving isn't a trick,** so `scored` is none while an
+  // offer stands, here and in the next two claims.
   claim match scored(old self, self) {
     some(touch) => @mood.tricks == (old @mood).tricks + [recognize(touch)]
     none => @mood.tricks == (old @mood).tricks
-  }
-
-  // **Serving isn't a trick.** Whatever happens to the hand, an offer that stands is neither fined
-  // nor paid for, and there's nothing new to remark on.
-  claim if old @ending is none and @paddle.is_offered {
-    @mood == mood_after(old @mood, none, false)
-      and @reaction == (old @reaction).map(last => Reaction { ..last, age: last.age + 1 })
-  }
-
-  // **Fresh tricks build delight, and repeats wear it down.** Without one, delight holds while
-  // there's patience left, and never rises.
-  claim match scored(old self, self) {
-    some(touch) => is_moved_by(recognize(touch), old @mood, @mood)
-    none => @mood.delight == (old @mood).delight
-      or (@mood.patience < 0 and @mood.delight == (old @mood).delight - 1)
   }
 
   // The mood changes by one tick of waiting and that trick, and by nothing else. So **a close shave
@@ -208,34 +217,24 @@ pub fn Visit.tick(edit self) {
     none => @reaction == (old @reaction).map(last => Reaction { ..last, age: last.age + 1 })
   }
 
-  // **Each cone goes where the play sends it.**
-  claim has_moved_cones_fairly(old self, self)
-  claim if old @ending is none { twists_fairly(old self, self) }
-
-  // A twist that works sends the paddle back from the hand, along the nearest row, and withdraws
-  // any offer. A tick does nothing else to an offer, or to where the paddle is headed. So only a
-  // key can end the recoil, and allow a pick-up.
-  claim if felt(old self, self) is some(:napkin | :cone(_, _)) {
-    4 <= @paddle.tip.x - @paddle.station().x <= 14
-      and is_nearest_row(@paddle.station().y, @paddle.tip.y)
-      and @paddle.is_recoiling
-      and not @paddle.is_offered
+  // A visit ends just when it's due to, and every tick brings that nearer. Then its tip is final.
+  claim if old @ending is none {
+    @ending == ending_for(old self, self) and @ticks_left() < (old self).ticks_left()
   } else {
-    @paddle.station() == (old @paddle).station()
-      and @paddle.is_recoiling == (old @paddle).is_recoiling
-      and @paddle.is_offered == (old @paddle).is_offered
+    @ending == old @ending and @mood == old @mood
   }
 
-  // Whatever the rules above say, nobody who tips goes without a cone, and none comes back.
+  // However the mood is worked out, **fresh tricks build delight, and repeats wear it down.**
+  // Without one, delight holds while there's patience left, and never rises.
+  claim match scored(old self, self) {
+    some(touch) => is_moved_by(recognize(touch), old @mood, @mood)
+    none => @mood.delight == (old @mood).delight
+      or (@mood.patience < 0 and @mood.delight == (old @mood).delight - 1)
+  }
+
+  // However the cones are moved, nobody who tips goes without one, and none comes back.
   claim if old @ending is none and @has_scoop() { @cones.served > (old @cones).served }
   claim @cones.follows(old @cones)
-
-  // A visit ends just when it's due to, and a tip is final.
-  claim if old @ending is none { @ending == ending_for(old self, self) }
-  claim @tug == if @ending is none { tug_for(old self, self) } else { none }
-  claim if old @ending is none { @ticks_left() < (old self).ticks_left() }
-  claim if old @ending is not none { @ending == old @ending and @mood == old @mood }
-  claim @customer == old @customer
 
   @cones.fall()
   if edit @reaction is some(reaction) { reaction.age += 1 }
