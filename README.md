@@ -1,12 +1,35 @@
 # Almost Your Ice Cream
-A terminal game about selling Turkish ice cream. Each customer's hand chases where the cone was a
-moment ago. Tease them with a long paddle and nested cones, and hand over the scoop before their
-delight turns to annoyance. A day is a line of six customers, and twenty cones.
+This is a terminal game about selling Turkish ice cream. Each customer's hand chases where the cone
+was a moment ago. You tease them with a long paddle and nested cones, and hand over the scoop before
+their delight turns to annoyance. In a day you have six customers and twenty cones, and the aim is
+to earn as much in tips as you can.
+
+## Building it
+The game is written in Stet. Run these from the top of the project, to build it and then start it:
 
     stet build
     tmp/main
 
-It needs a UTF-8 terminal of at least 80 by 24, and looks best with 256 colors.
+It needs a UTF-8 terminal of at least 80 by 24, and looks best with 256 colors. To check a change,
+run `stet prove --thorough` and then `stet test --thorough --scripts`.
+
+## Your first customer
+1. The game opens on a card that says `ALMOST YOUR ICE CREAM`. Press **Enter**. The top line says
+   `1/6 Granny Nermin`, and she says `Be gentle, dear.` Her favorite trick has a `♥`. It's drawn at
+   random, and these steps work whichever it is.
+2. Press **Enter** to begin, and keep still. Her hand comes up to the cone, and a cue beside it says
+   `ready` and then `NOW!`
+3. At `NOW!`, press **W** to swing up. She misses and says `Whoa, up there!` A banner says
+   `Sky high!`, with the delight that it earned.
+4. Keep still through her next lunge, so that she catches the cone. When the cue says `TWIST!`,
+   press **Space**. She says `Got it! ...It's empty?` and the banner says `Empty cone!`
+5. Press **Enter** straight away to offer the scoop. The advice near the bottom says
+   `Hold still to serve, or dodge the lunge for a False promise.` Keep still, and she takes it.
+6. The banner says `Served! Tip ₺12`. The tip is ₺15 instead if her favorite is Sky high, and ₺16 if
+   it's Empty cone. If you dodged at the very end of `NOW!`, that was a close shave, and she adds
+   another ₺2 or ₺3.
+7. She walks off, and the top line says `2/6 Todd the tourist`. Press **Enter** to carry on, or
+   **Q** to quit.
 
 ## Playing
 | Key | What it does |
@@ -26,21 +49,24 @@ soon and they see it. The pale ghost is where they think the cone is. Or let the
 `NOW!` too: hold still to serve, or dodge for a False promise.
 
 Fresh tricks build delight, their favorite (♥) counts double, and each repeat costs more than the
-last. The tip follows their delight when they get the scoop. It's halved if they snatch it, and
-drains away once their patience has run out, so leave about three seconds for serving. No trick
-scores while your offer stands, so a fumbled handover is neither fined nor paid for.
+last. The tip is the customer's purse times their delight, in percent, when they get the scoop. It's
+halved if they snatch it. No trick scores while your offer stands, so a fumbled handover is neither
+fined nor paid for.
 
-Hold your nerve for a **close shave**: a dodge that scores, where the hand would have caught the
-cone if it had stayed where it was 80 ms before the hand closed. From rest, that means moving on one
-of the last two ticks, for any customer. It's the same trick as ever, but leaves 6 more points of
-delight, up to 100, and those aren't doubled or halved. It softens a repeat too, though that still
-costs at least a point. Catches and Take-backs are never close shaves.
+Once their patience has run out they're annoyed, and their delight drains away, so leave about three
+seconds for serving. When it's gone, and they've been annoyed for three seconds, they storm off
+without a tip.
 
-The day ends with its takings. After two seconds, Enter starts another.
+Hold your nerve for a **close shave**, which is a dodge in the last 80 ms before the hand closes. It
+leaves 6 more points of delight, up to 100, and those aren't doubled or halved. It softens a repeat
+too, though that still costs at least a point.
+
+The day ends with its takings. After two seconds, Enter starts another. NOTES.md has the finer
+points of the rules.
 
 ## The line
-All six line up as a day begins. On the first day each is quicker than the last, and later days are
-shuffled. The line is shown before each turn, with everyone's purse and favorite.
+All six line up as a day begins. On the first day each is quicker than the last, and later days can
+come in any order. The line is shown before each turn, with everyone's purse and favorite.
 
 Only the next in line watches a turn, and it changes their own:
 - **They've seen it.** A trick that scored while they watched (~) is worth half, though it's still
