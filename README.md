@@ -88,88 +88,57 @@ that turn too, remembers all that they've watched, and then insists on their own
 
 ## What's proved
 These rules are proved for every order of moves and ticks. A tick is one step of the game, and there
-are 25 a second. The proofs stop short of the clock, the keyboard and the screen: that a tick takes
-40 ms, that each key makes its move, and all that's drawn or written are only tested. So is the way
-that the paddle, a reaching hand or a falling cone travels.
+are 25 a second. The exact statements are the claims in the files that each heading names.
 
-- **Customers don't cheat.** During a turn, nothing that the paddle has done within the customer's
-  reaction delay can change how their hand reaches. It closes exactly where they saw a cone, and
-  then stays put for longer than that delay (src/reach.stet, src/hand.stet and src/visit.stet). That
-  it ever gets there is only tested.
-- **A trick is something that happened to the hand.** Every miss, every catch that's twisted out of,
-  and every cone that's taken back scores one trick, unless an offer stands. Nothing else does, and
-  no key scores by itself. A miss is named from where the scoop and the cone went, in the order that
-  NOTES.md gives, and a catch by what the hand was left with (src/visit.stet and src/tricks.stet).
-- **A Take-back needs a move.** A twist that works sends the paddle back, along the row nearest to
-  the catch, and the empty cone isn't picked up without a swing, a flip or an offer. After one, it's
-  picked up just when the scoop is within two pixels of its mouth and there's room for it, however
-  the paddle is flipped. The mouth is above the hand, or below it after a Dunce cap
-  (src/visit.stet).
-- **A close shave comes only from a miss that scores, and pays once.** The miss is a close shave if,
-  and only if, the hand would have caught the cones where they were two ticks before. It leaves 6
-  more points of delight than the dodge otherwise would, up to 100, except that a repeat always ends
-  at least a point down, or at 0. No other trick gets those points (src/visit.stet and
-  src/mood.stet).
-- **Serving isn't a trick.** While an offer stands, a miss or a pick-up leaves the customer's
-  delight, patience and list of tricks just as waiting would, and doesn't keep them from storming
-  off. A twist that works withdraws the offer, and scores (src/visit.stet).
-- **A key that can do nothing never withdraws an offer.** A move withdraws it only if it sends the
-  paddle to another station, flips it, starts a twist, or sends for a cone or a napkin that there's
-  a place for. An offer that still stands after another move means that the move changed nothing
-  (src/visit.stet).
-- **During a turn, the advice never gives the recipe of a trick that's ruled out:** a Take-back with
-  a full paddle, an Empty cone with fewer than two cones on the paddle and in the stack, or a Sky
-  high, Limbo or Nose tickler with no station left in that direction (src/captions.stet). What it
-  says instead is only tested.
-- **No cone appears or vanishes.** The cones on the paddle, in hands, in the stack and on the ground
-  always add up to twenty. During a turn, one only changes place when the play calls for it. None
-  comes back from the ground or from a served customer until the next day (src/cones.stet,
-  src/visit.stet and src/day.stet).
-- **Every cone on the ground is inside the picture,** as it falls and where it lies, taking it to be
-  six pixels by three (src/cones.stet).
-- **Fresh tricks build delight, and repeats wear it down,** unless it's already full or gone. The
-  favorite counts double, a watched trick half, and each repeat of a trick costs five points more
-  than the last, before a close shave's points are added. Without a trick, delight never rises
-  during a turn, and it holds while there's patience left (src/mood.stet and src/visit.stet). Each
-  trick's worth, and how fast delight drains, are only tested.
-- **A customer is changed only by the turns that they watched as next in line,** and in just the
-  three ways listed under "The line". Nobody starts with a delight above 50, or with under ten
-  seconds of patience. A favorite lasts all day, and a new day forgets all that anyone watched
-  (src/line.stet, src/day.stet and src/app.stet).
-- **Everyone gets exactly one turn a day,** unless the cones run out, and nobody is sent back for
-  two turns. The first day's line starts in the usual order (src/line.stet and src/day.stet). That
-  later days are shuffled, and that any order can come up, are only tested.
-- **Pressing Tab twice leaves the game as it was.** Before a turn, Tab swaps the first two, unless
-  the one at the stall is last, or was sent back for the turn before. It moves no cone, and at any
-  other time it changes nothing (src/line.stet and src/app.stet).
-- **The tip is earned by timing.** It's the customer's purse times their delight, in percent, as the
-  scoop changes hands. It's halved for a snatch, rounded down, and nothing without the ice cream.
-  Each customer who's had their turn gets one receipt, which is never rewritten (src/mood.stet,
-  src/visit.stet and src/day.stet).
-- **A turn ends when it should.** The customer is served as soon as they have hold of an offered
-  scoop, and snatches any other after holding it for their reaction delay, unless a twist comes
-  first. They storm off once their delight is gone and they've been annoyed for three seconds, but
-  not while they're holding the scoop or being tricked. Nothing else ends a turn but running out of
-  cones (src/visit.stet).
-- **The game never gets stuck.** Once the teasing has begun, whatever moves are made, the next
-  customer has come or the stall has closed within two minutes of play, not counting pauses. No move
-  or tick can make the rules crash or hang (src/day.stet and src/app.stet). A crash in the drawing
-  isn't ruled out.
-- **The takings stay up.** However the stall closes, no key starts another day, or is remembered for
-  that, until two seconds have passed outside a pause. From then on Enter starts one, unless it's
-  ending a pause (src/day.stet and src/app.stet).
-- **The best day's tips are never lowered,** and a better day replaces them as the next begins
-  (src/app.stet).
+### The customer's hand (reach.stet, hand.stet and visit.stet)
+- Customers don't cheat. During a turn, nothing that the paddle has done within their reaction delay
+  can change how their hand reaches.
+- A hand closes exactly where they saw a cone, and then stays put for longer than that delay.
+
+### Tricks and offers (visit.stet, tricks.stet and captions.stet)
+- Every miss, twisted catch and take-back scores one trick, named for what happened to the hand,
+  unless an offer stands. Nothing else scores.
+- A key that can do nothing never withdraws an offer.
+- A twist that works withdraws any offer, and sends the paddle back. After a swing, a flip or an
+  offer, the empty cone is picked up just when the scoop gets to its mouth with room for it.
+- A miss that scores is a close shave just if the hand would have caught the cones where they were
+  two ticks before.
+- During a turn, the advice never gives the recipe of a trick that NOTES.md calls ruled out.
+
+### Delight and tips (mood.stet, visit.stet, day.stet and app.stet)
+- Fresh tricks build delight and repeats wear it down, unless it's already full or gone. A favorite,
+  a watched trick and a close shave each count as this page says.
+- Without a trick, delight never rises during a turn, and it holds while there's patience left.
+- The tip is worked out as this page says, and rounded down. Nobody tips twice or without their ice
+  cream, and the best day's tips are never lowered.
+
+### Cones (cones.stet, visit.stet and day.stet)
+- There are always twenty. During a turn, one only changes place when the play calls for it, and
+  none that's been served or dropped comes back until the next day.
+- Every cone on the ground is inside the picture, taking it to be six pixels by three.
+
+### Turns and days (line.stet, visit.stet, day.stet and app.stet)
+- A customer is changed only by the turns that they watched, in the three ways under "The line".
+- Everyone gets exactly one turn a day unless the cones run out, and nobody is sent back for two
+  turns. Pressing Tab twice leaves the game as it was.
+- A turn ends just when the customer is served, snatches the scoop or storms off, or the cones run
+  out. Once it has begun, the next customer comes or the stall closes within two minutes of play.
+- The takings stay up for two seconds of play before any key can start another day.
+- No move or tick can make the rules crash or hang.
 
 ## What's only tested
-Besides those named above: that every trick can be done on every customer, when a key has to come
-for a dodge or a close shave, fetching a napkin, the count of tricks on a receipt, adding up a day's
-tips, and that the game waits while the window is too small.
+The proofs stop short of the clock, the keyboard and the screen. So it's only tested that a tick
+takes 40 ms, that each key makes its move, and that the game waits while the window is too small.
+Tests also check the counts, meters, captions, advice, line and takings against the game, and play
+the walk-through above. A few of the remarks and most of the artwork have no test.
 
-On the screen, tests check that each customer takes as long to react by the clock as it says, that
-the counts, meters, captions, line and takings match the game, and that the next in line is drawn,
-reacts and hides nothing. A few of the remarks and hints, the higher ranks and most of the artwork
-have no test.
+These parts of the rules are only tested too:
+- Tests check how the paddle, a hand and a falling cone travel, and that a hand ever gets there.
+- They check that every trick can be done on every customer, when a key has to come for a dodge or a
+  close shave, and fetching a napkin.
+- They check each trick's worth, how fast delight drains, the count of tricks on a receipt, and the
+  sum of a day's tips.
+- They check that later days are shuffled, and that any order can come up.
 
-## What's checked as it runs
-The drawing code's indexes and arithmetic, and that each letter of a sprite has a color.
+A crash in the drawing isn't ruled out. Its indexes and arithmetic are checked as it runs, and so is
+the color of each letter in a sprite.
