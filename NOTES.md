@@ -39,7 +39,8 @@
     and 75 shorter at most. Greetings, farewells, pauses and a window that's too small cost none.
 12. **Everyone gets exactly one turn a day,** unless the cones run out, and nobody is sent back for
     two turns.
-13. **Pressing Tab twice leaves the game as it was.**
+13. **Pressing Tab twice leaves the game as it was.** It does nothing at all except before a turn,
+    for a customer who isn't last and doesn't insist.
 14. **The game never gets stuck.** Every customer leaves in the end, whatever I press.
 15. **The takings stay up.** They're on the screen for two seconds before any key can start another
     day, even after an early closing. Until then their prompt is hidden, and an Enter isn't
@@ -72,7 +73,8 @@
 
 ### The day
 - The first day's order is Granny, Todd, Elif, Kemal, Madame and Volkan.
-- All six favorites are drawn as a day begins, and every trick is fresh again for each customer.
+- All six favorites are drawn as a day begins, and last all day. Every trick is fresh again for each
+  customer, and a new day forgets all that anyone watched.
 - A scoop starts in two cones, or in one if those left in line need the rest. The customer gets all
   the cones that are under it. Napkins never run out.
 - When a customer storms off, the cones on the paddle go back in the stack.

@@ -48,14 +48,14 @@ soon and they see it. The pale ghost is where they think the cone is. Or let the
 **twist** before they react, to leave them holding an empty cone or a napkin. An offer gets its
 `NOW!` too: hold still to serve, or dodge for a False promise.
 
-Fresh tricks build delight, their favorite (♥) counts double, and each repeat costs more than the
-last. The tip is the customer's purse times their delight, in percent, when they get the scoop. It's
-halved if they snatch it. No trick scores while your offer stands, so a fumbled handover is neither
-fined nor paid for.
+Fresh tricks build delight, their favorite (♥) counts double, and each repeat of a trick costs five
+points more than the last. The tip is the customer's purse times their delight, in percent, when
+they get the scoop. It's halved if they snatch it. No trick scores while your offer stands, so a
+fumbled handover is neither fined nor paid for.
 
 Once their patience has run out they're annoyed, and their delight drains away, so leave about three
 seconds for serving. When it's gone, and they've been annoyed for three seconds, they storm off
-without a tip.
+without a tip, though not while they're holding the scoop or being tricked.
 
 Hold your nerve for a **close shave**, which is a dodge in the last 80 ms before the hand closes. It
 leaves 6 more points of delight, up to 100, and those aren't doubled or halved. It softens a repeat
@@ -118,11 +118,14 @@ are 25 a second. The exact statements are the claims in the files that each head
 - Every cone on the ground is inside the picture, taking it to be six pixels by three.
 
 ### Turns and days (line.stet, visit.stet, day.stet and app.stet)
-- A customer is changed only by the turns that they watched, in the three ways under "The line".
+- A customer is changed only by the turns that they watched that day, in the three ways under "The
+  line".
 - Everyone gets exactly one turn a day unless the cones run out, and nobody is sent back for two
   turns. Pressing Tab twice leaves the game as it was.
-- A turn ends just when the customer is served, snatches the scoop or storms off, or the cones run
-  out. Once it has begun, the next customer comes or the stall closes within two minutes of play.
+- A customer is served as soon as they have hold of an offered scoop, and snatches any other after
+  their reaction delay, unless a twist comes first. They storm off just when this page says. Nothing
+  else ends a turn but running out of cones.
+- Once a turn has begun, the next customer comes or the stall closes within two minutes of play.
 - The takings stay up for two seconds of play before any key can start another day.
 - No move or tick can make the rules crash or hang.
 
